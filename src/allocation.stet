@@ -30,6 +30,14 @@ fn Debts.set(edit self, debt: Debt, amount: Amount) {
   }
 }
 
+pub fn Debts.less(self, paid: Debts) -> Debts {
+  Debts {
+    current: @current - paid.current,
+    arrears: @arrears - paid.arrears,
+    interest: @interest - paid.interest,
+  }
+}
+
 // The parts add up to the payment.
 pub spec fn Split.adds_up_to(self, amount: Amount) -> Bool {
   @paid.current + @paid.arrears + @paid.interest + @surplus == amount

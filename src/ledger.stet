@@ -1,0 +1,128 @@
+// Keeps the account for one month: charges the support, applies what was received, and adds
+// interest.
+must only panic explicitly
+
+import time { Date }
+import ./allocation { allocate, Debts, Priority, Split }
+import ./money { Amount, Money }
+
+// Percent a year.
+pub type Rate = Decimal(3) where it >= 0
+
+pub type Source = payment | direct_expense
+
+// Anything that counts as support paid.
+pub data Receipt { id: Text, source: Source, date: Date, amount: Amount }
+
+// Where the account stands between two months.
+pub data Balance { arrears: Amount = 0, interest: Amount = 0, credit: Amount = 0 }
+  where credit == 0 or (arrears == 0 and interest == 0)
+
+// What the paying parent owes. It's negative if they have overpaid.
+pub fn Balance.net(self) -> Money { @arrears + @interest - @credit }
+
+// A receipt, what was owed when it arrived, and where it went.
+pub data Application { receipt: Receipt, owed: Debts, split: Split }
+
+pub data Statement {
+  opening: Balance,
+  support: Amount,
+  applications: List<Application>,
+  credit_used: Amount,
+  interest_charged: Amount,
+  closing: Balance,
+}
+
+// Each receipt appears once, in turn, and is applied in full by the order of priority.
+pub spec fn Statement.applies(self, receipts: [Receipt], priority: Priority) -> Bool {
+  @applications.map(each => each.receipt) == receipts and every each in @applications {
+    each.split.adds_up_to(each.receipt.amount) and each.split.follows(priority, each.owed)
+  }
+}
+
+// Each receipt meets the debts that the month began with, less what earlier receipts paid.
+pub spec fn Statement.tracks_debts(self) -> Bool {
+  every at, each in @applications {
+    is_left_after(each.owed, @applications[..at], @opening, @support)
+  }
+}
+
+spec fn is_left_after(
+  owed: Debts,
+  earlier: [Application],
+  opening: Balance,
+  support: Amount,
+) -> Bool {
+  if earlier.last() is some(last) {
+    owed.current == last.owed.current - last.split.paid.current
+      and owed.arrears == last.owed.arrears - last.split.paid.arrears
+      and owed.interest == last.owed.interest - last.split.paid.interest
+  } else {
+    owed == Debts { current: support, arrears: opening.arrears, interest: opening.interest }
+  }
+}
+
+// The balance moves by exactly what was charged, less what was received.
+pub spec fn Statement.is_balanced(self) -> Bool {
+  @closing.net().units
+    == @opening.net().units
+      + @support.units
+      + @interest_charged.units
+      - @applications.sum(each => each.receipt.amount.units)
+}
+
+// A twelfth of the yearly rate, to the nearest cent.
+fn monthly_interest(arrears: Amount, rate: Rate) -> Amount {
+  units_in_whole = 100 * 1000  // A Rate counts thousandths of a percent.
+  cents = arrears.units.mul_div(rate.units, 12 * units_in_whole, :half_up)
+    else fail money.TooLarge {}
+  Amount.of(Money.units(cents)) else fail money.TooLarge {}
+}
+
+// Applies the receipts in the order given. At the end of the month, credit covers any support
+// that's unpaid, and the rest becomes arrears. Interest is simple, and is charged on the arrears of
+// earlier months that are still unpaid then.
+pub fn run_month(
+  opening: Balance,
+  support: Amount,
+  receipts: [Receipt],
+  priority: Priority,
+  rate: Rate,
+) -> Statement {
+  claim if succeeds { result.opening == opening and result.support == support }
+  claim if succeeds { result.applies(receipts, priority) and result.tracks_debts() }
+  claim if succeeds { result.is_balanced() }
+
+  var owed = Debts { current: support, arrears: opening.arrears, interest: opening.interest }
+  var credit = opening.credit, applications = List<Application>()
+  for at, receipt in receipts {
+    invariant applications.map(each => each.receipt) == receipts[..at]
+    invariant every each in applications {
+      each.split.adds_up_to(each.receipt.amount) and each.split.follows(priority, each.owed)
+    }
+
+    invariant credit == 0 or (owed.arrears == 0 and owed.interest == 0)
+    invariant is_left_after(owed, applications, opening, support)
+    invariant every index, each in applications {
+      is_left_after(each.owed, applications[..index], opening, support)
+    }
+
+    invariant (owed.current + owed.arrears + owed.interest - credit).units
+      == opening.net().units + support.units - applications.sum(each => each.receipt.amount.units)
+
+    split = allocate(receipt.amount, owed, priority)
+    applications.push(Application { receipt, owed, split })
+    owed = owed.less(split.paid)
+    credit = money.add(credit, split.surplus)
+  }
+
+  credit_used = min(credit, owed.current)
+  interest_charged = monthly_interest(owed.arrears, rate)
+  closing = Balance {
+    arrears: money.add(owed.arrears, owed.current - credit_used),
+    interest: money.add(owed.interest, interest_charged),
+    credit: credit - credit_used,
+  }
+
+  Statement { opening, support, applications, credit_used, interest_charged, closing }
+}
