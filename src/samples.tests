@@ -1,6 +1,33 @@
 // Helpers that the tests share.
 import time { Date, YearMonth }
+import ./cases { Case, Entry, Rules }
+import ./money { Amount }
+import ./orders { Child, Order }
 
 pub fn date(text: Str) -> Date { Date.read(text) else panic("that isn't a date") }
 
 pub fn month(text: Str) -> YearMonth { YearMonth.read(text) else panic("that isn't a month") }
+
+pub fn flat_order(from: Str, amount: Amount) -> Order {
+  Order { from: date(from), monthly: :undivided(amount) }
+}
+
+pub fn entry(id: Str, on: Str, amount: Amount) -> Entry { Entry { id, date: date(on), amount } }
+
+// Support of 500 was paid in full from January to June, and is changed with effect from March.
+pub fn changed_to(amount: Amount) -> Case {
+  Case {
+    children: [Child { name: "Ana", support_ends: date("2027-12-31") }],
+    old_orders: [flat_order("2026-01-01", 500)],
+    new_orders: [flat_order("2026-03-01", amount)],
+    filed: date("2026-03-01"),
+    payments: List.filled_by(6, i => entry("p{i + 1}", "2026-0{i + 1}-05", 500)),
+    through: month("2026-06"),
+    rules: Rules {
+      backdating: :months_before_filing(0),
+      proration: :by_day,
+      priority: [:current, :arrears, :interest],
+      yearly_interest_percent: 12,
+    },
+  }
+}

@@ -1,0 +1,145 @@
+// The facts of a case, the local rules, and the checks that they make sense together.
+must only panic explicitly
+
+import time { Date, YearMonth }
+import ./allocation { Priority }
+import ./ledger { Rate, Receipt, Source }
+import ./money { Amount }
+import ./orders { Child, Order, Proration }
+
+// A payment, or an approved direct expense.
+pub data Entry { id: Text, date: Date, amount: Amount }
+
+pub type MonthsBack = Int where it >= 0
+
+// How far back a change may reach. With 0 months, it reaches the filing date.
+pub type Backdating = unlimited | months_before_filing(MonthsBack)
+
+pub data Rules {
+  backdating: Backdating,
+  proration: Proration,
+  priority: Priority,
+  yearly_interest_percent: Rate,
+}
+
+pub type NewOrders = List<Order> where it.size > 0, "must have at least one order"
+
+pub data Case {
+  children: List<Child>,
+  old_orders: List<Order>,
+  new_orders: NewOrders,  // These replace the old orders from the effective date on.
+  filed: Date,            // When the change was applied for.
+  payments: List<Entry> = [],
+  direct_expenses: List<Entry> = [],
+  through: YearMonth,  // The statement's last month. Later months are the future.
+  rules: Rules,
+}
+
+pub type Problem =
+  | no_children
+  | repeated_child(Text)
+  | support_ends_before_start(Text)
+  | unknown_child(Text)
+  | orders_on_same_date(Date)
+  | repeated_id(Text)
+  | after_statement(Text)
+
+pub Problem is Shown {
+  fn text(self) -> LogLine {
+    match self {
+      :no_children => "the case has no children"
+      :repeated_child(name) => "two children are named {name}"
+      :support_ends_before_start(name) => "support for {name} ends before it starts"
+      :unknown_child(name) => "an order names {name}, who isn't one of the children"
+      :orders_on_same_date(date) => "two old orders, or two new orders, start on {date}"
+      :repeated_id(id) => "two payments or expenses have the id {id}"
+      :after_statement(id) => "{id} is dated after the statement's last month"
+    }
+  }
+}
+
+fn Entry.receipt(self, source: Source) -> Receipt {
+  Receipt { id: @id, source, date: @date, amount: @amount }
+}
+
+// The payments and then the direct expenses, as they were supplied.
+pub fn Case.receipts(self) -> List<Receipt> {
+  @payments.map(entry => entry.receipt(:payment))
+    + @direct_expenses.map(entry => entry.receipt(:direct_expense))
+}
+
+// Fails if the facts are ambiguous or contradict each other.
+pub fn Case.validate(self) {
+  if @children.is_empty() { fail Problem.no_children }
+
+  var names = Set<Text>()
+  for child in @children {
+    if names.has(child.name) { fail Problem.repeated_child(child.name) }
+    names.add(child.name)
+    if child.support_starts is some(start) and start > child.support_ends {
+      fail Problem.support_ends_before_start(child.name)
+    }
+  }
+
+  validate_orders(@old_orders, names)
+  validate_orders(@new_orders, names)
+
+  var ids = Set<Text>()
+  for receipt in @receipts() {
+    if ids.has(receipt.id) { fail Problem.repeated_id(receipt.id) }
+    ids.add(receipt.id)
+    if receipt.date.year_month() > @through { fail Problem.after_statement(receipt.id) }
+  }
+}
+
+fn validate_orders(history: [Order], names: Set<Text>) {
+  var dates = Set<Date>()
+  for order in history {
+    if dates.has(order.from) { fail Problem.orders_on_same_date(order.from) }
+    dates.add(order.from)
+    if order.monthly is :per_child(amounts) {
+      for name, _ in amounts {
+        if not names.has(name) { fail Problem.unknown_child(name) }
+      }
+    }
+  }
+}
+
+// The date that the earliest new order gives.
+pub fn Case.requested_date(self) -> Date {
+  claim every order in @new_orders { result <= order.from }
+  claim any order in @new_orders { result == order.from }
+
+  first = @new_orders.min_by(order => order.from) else panic("there's always a new order")
+  first.from
+}
+
+// The earliest date that the local rules let a change reach, or none if there's no such limit.
+fn Case.earliest_permitted(self) -> Date? {
+  match @rules.backdating {
+    :unlimited => none
+    :months_before_filing(months) => @filed.plus_months(-months)
+  }
+}
+
+// The requested date, moved forward if the local rules don't reach that far back.
+pub fn Case.effective_date(self) -> Date {
+  claim result >= @requested_date()
+  claim if @rules.backdating is :months_before_filing(months) {
+    (@filed.year - result.year) * 12 + @filed.month - result.month <= months
+  }
+
+  claim if @rules.backdating == :months_before_filing(0) { result >= @filed }
+
+  requested = @requested_date()
+  if @earliest_permitted() is some(limit) and limit > requested { limit } else { requested }
+}
+
+// The old orders up to the effective date, and the new ones from then on.
+pub fn Case.revised_orders(self) -> List<Order> {
+  effective = @effective_date()
+  first = orders.in_force(@new_orders, effective) else panic("a new order has begun by then")
+  var revised = @old_orders.filter(order => order.from < effective)
+  revised.push(Order { from: effective, monthly: first.monthly })
+  revised + @new_orders.filter(order => order.from > effective)
+}
