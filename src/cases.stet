@@ -70,6 +70,10 @@ pub fn Case.receipts(self) -> List<Receipt> {
 
 // Fails if the facts are ambiguous or contradict each other.
 pub fn Case.validate(self) {
+  claim if succeeds {
+    every receipt in @receipts() { receipt.date.year_month() <= @through }
+  }
+
   if @children.is_empty() { fail Problem.no_children }
 
   var names = Set<Text>()

@@ -33,15 +33,21 @@ pub data Statement {
   closing: Balance,
 }
 
-// Each receipt appears once, in turn, and is applied in full by the order of priority.
-pub spec fn Statement.applies(self, receipts: [Receipt], priority: Priority) -> Bool {
-  @applications.map(each => each.receipt) == receipts and every each in @applications {
+pub spec fn Statement.receipts(self) -> [Receipt] { @applications.map(each => each.receipt) }
+
+pub spec fn Statement.is_sound(self, priority: Priority) -> Bool {
+  @applies_in_full(priority) and @tracks_debts() and @is_balanced()
+}
+
+// Each receipt is applied in full, by the order of priority.
+spec fn Statement.applies_in_full(self, priority: Priority) -> Bool {
+  every each in @applications {
     each.split.adds_up_to(each.receipt.amount) and each.split.follows(priority, each.owed)
   }
 }
 
 // Each receipt meets the debts that the month began with, less what earlier receipts paid.
-pub spec fn Statement.tracks_debts(self) -> Bool {
+spec fn Statement.tracks_debts(self) -> Bool {
   every at, each in @applications {
     is_left_after(each.owed, @applications[..at], @opening, @support)
   }
@@ -63,7 +69,7 @@ spec fn is_left_after(
 }
 
 // The balance moves by exactly what was charged, less what was received.
-pub spec fn Statement.is_balanced(self) -> Bool {
+spec fn Statement.is_balanced(self) -> Bool {
   @closing.net().units
     == @opening.net().units
       + @support.units
@@ -90,8 +96,8 @@ pub fn run_month(
   rate: Rate,
 ) -> Statement {
   claim if succeeds { result.opening == opening and result.support == support }
-  claim if succeeds { result.applies(receipts, priority) and result.tracks_debts() }
-  claim if succeeds { result.is_balanced() }
+  claim if succeeds { result.receipts() == receipts }
+  claim if succeeds { result.is_sound(priority) }
 
   var owed = Debts { current: support, arrears: opening.arrears, interest: opening.interest }
   var credit = opening.credit, applications = List<Application>()

@@ -1,0 +1,108 @@
+// Replays the account month by month, under the old orders and under the revised ones.
+must only panic explicitly
+
+import time { YearMonth }
+import ./allocation { Priority }
+import ./cases { Case }
+import ./ledger { Balance, Receipt, run_month, Statement }
+import ./money { Money }
+import ./orders { support_for }
+
+pub data Row { month: YearMonth, original: Statement, revised: Statement }
+
+// How much more the paying parent owes at the end of the month because of the change.
+pub fn Row.difference(self) -> Money { @revised.closing.net() - @original.closing.net() }
+
+// Both statements apply the same receipts by the order of priority, and both balance.
+pub spec fn Row.is_sound(self, priority: Priority) -> Bool {
+  @original.receipts() == @revised.receipts()
+    and @original.is_sound(priority)
+    and @revised.is_sound(priority)
+}
+
+// The account starts empty, and each month opens with the balance that the last one closed with.
+pub spec fn is_chained(rows: [Row]) -> Bool {
+  every at, row in rows {
+    if at == 0 {
+      row.original.opening == Balance {} and row.revised.opening == Balance {}
+    } else {
+      row.original.opening == rows[at - 1].original.closing
+        and row.revised.opening == rows[at - 1].revised.closing
+    }
+  }
+}
+
+// The account starts with the first order or receipt.
+fn first_month(case: Case, receipts: [Receipt]) -> YearMonth {
+  claim result <= case.through
+
+  var first = min(case.through, case.effective_date().year_month())
+  for order in case.old_orders { first = min(first, order.from.year_month()) }
+  for receipt in receipts { first = min(first, receipt.date.year_month()) }
+  first
+}
+
+// Returns a row for each month, up to and including `case.through`.
+pub fn compare(case: Case) -> List<Row> {
+  claim if succeeds { result.last() is some(last) and last.month == case.through }
+  claim if succeeds {
+    every row in result {
+      if row.month < case.effective_date().year_month() { row.revised == row.original }
+    }
+  }
+
+  claim if succeeds {
+    is_permutation(result.flat_map(row => row.revised.receipts()), case.receipts())
+  }
+
+  claim if succeeds {
+    every row in result { row.is_sound(case.rules.priority) }
+  }
+
+  claim if succeeds { is_chained(result) }
+
+  case.validate()
+  rules = case.rules
+  effective_month = case.effective_date().year_month()
+  revised_orders = case.revised_orders()
+  receipts = case.receipts().sorted_by(receipt => receipt.date)
+
+  var rows = List<Row>(), month = first_month(case, receipts), applied = 0
+  var original_balance = Balance {}, revised_balance = Balance {}
+  loop {
+    invariant month <= case.through and 0 <= applied <= receipts.size
+    invariant if month <= effective_month { revised_balance == original_balance }
+    invariant rows.flat_map(row => row.revised.receipts()) == receipts[..applied]
+    invariant every row in rows {
+      if row.month < effective_month { row.revised == row.original }
+    }
+
+    invariant every row in rows { row.is_sound(rules.priority) }
+    invariant is_chained(rows)
+    invariant original_balance == (rows.last()?.original.closing else Balance {})
+    invariant revised_balance == (rows.last()?.revised.closing else Balance {})
+
+    waiting = receipts[applied..]
+    received =
+      waiting[..waiting.find_where(each => each.date.year_month() > month) else waiting.size]
+    old_support = support_for(month, case.old_orders, case.children, rules.proration)
+    original = run_month(
+      original_balance, old_support, received, rules.priority, rules.yearly_interest_percent,
+    )
+    revised = if month < effective_month {
+      original
+    } else {
+      new_support = support_for(month, revised_orders, case.children, rules.proration)
+      run_month(
+        revised_balance, new_support, received, rules.priority, rules.yearly_interest_percent,
+      )
+    }
+
+    applied += received.size
+    original_balance = original.closing
+    revised_balance = revised.closing
+    rows.push(Row { month, original, revised })
+    if month == case.through { return rows }
+    month = month.plus_months(1) else panic("the statement's last month is still to come")
+  }
+}
