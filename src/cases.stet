@@ -20,6 +20,14 @@ pub data Rules {
   proration: Proration,
   priority: Priority,
   yearly_interest_percent: Rate,
+
+  // For places where a backdated increase bears no interest until the court has decided it. Up to
+  // and including this month, no more interest is charged than the old orders would have charged.
+  no_extra_interest_through: YearMonth? = none,
+}
+
+pub fn Rules.waives_extra_interest(self, month: YearMonth) -> Bool {
+  @no_extra_interest_through is some(last) and month <= last
 }
 
 pub type NewOrders = List<Order> where it.size > 0, "must have at least one order"
@@ -43,6 +51,7 @@ pub type Problem =
   | orders_on_same_date(Date)
   | repeated_id(Text)
   | after_statement(Text)
+  | waiver_after_statement
 
 pub Problem is Shown {
   fn text(self) -> LogLine {
@@ -54,6 +63,7 @@ pub Problem is Shown {
       :orders_on_same_date(date) => "two old orders, or two new orders, start on {date}"
       :repeated_id(id) => "two payments or expenses have the id {id}"
       :after_statement(id) => "{id} is dated after the statement's last month"
+      :waiver_after_statement => "no_extra_interest_through is after the statement's last month"
     }
   }
 }
@@ -75,6 +85,11 @@ pub fn Case.validate(self) {
   }
 
   if @children.is_empty() { fail Problem.no_children }
+
+  // A schedule charges interest in full, so it would ignore the rest of the waiver.
+  if @rules.no_extra_interest_through is some(last) and last > @through {
+    fail Problem.waiver_after_statement
+  }
 
   var names = Set<Text>()
   for child in @children {

@@ -1,4 +1,4 @@
-import ./samples { changed_to, date, entry, flat_order }
+import ./samples { changed_to, date, entry, flat_order, month }
 
 fn effective_under(backdating: Backdating) -> Date {
   var case = changed_to(600)
@@ -51,6 +51,9 @@ test "facts that are ambiguous or contradictory are refused" {
   expect validate_after(
     case => case.payments.push(entry("late", "2026-07-01", 1))
   ) fails :after_statement("late")
+  expect validate_after(
+    case => case.rules.no_extra_interest_through = month("2026-07")
+  ) fails :waiver_after_statement
 }
 
 test "a payment on the statement's last day is accepted" {

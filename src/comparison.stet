@@ -5,7 +5,7 @@ import time { YearMonth }
 import ./allocation { Priority }
 import ./cases { Case }
 import ./ledger { Balance, Receipt, run_month, Statement }
-import ./money { Money }
+import ./money { Amount, Money }
 import ./orders { support_for }
 
 pub data Row { month: YearMonth, original: Statement, revised: Statement }
@@ -42,6 +42,12 @@ fn first_month(case: Case, receipts: [Receipt]) -> YearMonth {
   first
 }
 
+// The receipts at the front of a list that's sorted by date.
+fn dated_up_to(month: YearMonth, receipts: [Receipt]) -> [Receipt] {
+  end = receipts.find_where(receipt => receipt.date.year_month() > month) else receipts.size
+  receipts[..end]
+}
+
 // Returns a row for each month, up to and including `case.through`.
 pub fn compare(case: Case) -> List<Row> {
   claim if succeeds { result.last() is some(last) and last.month == case.through }
@@ -63,6 +69,7 @@ pub fn compare(case: Case) -> List<Row> {
 
   case.validate()
   rules = case.rules
+  rate = rules.yearly_interest_percent
   effective_month = case.effective_date().year_month()
   revised_orders = case.revised_orders()
   receipts = case.receipts().sorted_by(receipt => receipt.date)
@@ -82,20 +89,22 @@ pub fn compare(case: Case) -> List<Row> {
     invariant original_balance == (rows.last()?.original.closing else Balance {})
     invariant revised_balance == (rows.last()?.revised.closing else Balance {})
 
-    waiting = receipts[applied..]
-    received =
-      waiting[..waiting.find_where(each => each.date.year_month() > month) else waiting.size]
+    received = dated_up_to(month, receipts[applied..])
     old_support = support_for(month, case.old_orders, case.children, rules.proration)
-    original = run_month(
-      original_balance, old_support, received, rules.priority, rules.yearly_interest_percent,
-    )
+    original = run_month(original_balance, old_support, received, rules.priority, rate)
+
+    // Before the effective date, the original statement stands as it is.
     revised = if month < effective_month {
       original
     } else {
       new_support = support_for(month, revised_orders, case.children, rules.proration)
-      run_month(
-        revised_balance, new_support, received, rules.priority, rules.yearly_interest_percent,
-      )
+      max_interest: Amount? = if rules.waives_extra_interest(month) {
+        original.interest_charged
+      } else {
+        none
+      }
+
+      run_month(revised_balance, new_support, received, rules.priority, rate, max_interest)
     }
 
     applied += received.size

@@ -24,6 +24,16 @@ test "the order of priority changes the interest" {
   expect compare(case)[5].revised.closing == Balance { arrears: 800, interest: 1 }
 }
 
+test "interest on an increase can be waived until the decision" {
+  var case = changed_to(700)
+  case.rules.no_extra_interest_through = month("2026-05")
+  expect compare(case).map(row => row.revised.interest_charged) == [0, 0, 0, 0, 0, 6]
+
+  // Interest on what the old order left unpaid is still charged.
+  case.payments.retain(payment => payment.id != "p1")
+  expect compare(case).map(row => row.revised.interest_charged) == [0, 5, 5, 5, 5, 11]
+}
+
 test "months before the filing date keep the old order" {
   var case = changed_to(200)
   case.filed = date("2026-04-21")

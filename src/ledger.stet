@@ -94,10 +94,12 @@ pub fn run_month(
   receipts: [Receipt],
   priority: Priority,
   rate: Rate,
+  max_interest: Amount? = none,
 ) -> Statement {
   claim if succeeds { result.opening == opening and result.support == support }
   claim if succeeds { result.receipts() == receipts }
   claim if succeeds { result.is_sound(priority) }
+  claim if succeeds and max_interest is some(limit) { result.interest_charged <= limit }
 
   var owed = Debts { current: support, arrears: opening.arrears, interest: opening.interest }
   var credit = opening.credit, applications = List<Application>()
@@ -123,7 +125,8 @@ pub fn run_month(
   }
 
   credit_used = min(credit, owed.current)
-  interest_charged = monthly_interest(owed.arrears, rate)
+  accrued = monthly_interest(owed.arrears, rate)
+  interest_charged = if max_interest is some(limit) { min(accrued, limit) } else { accrued }
   closing = Balance {
     arrears: money.add(owed.arrears, owed.current - credit_used),
     interest: money.add(owed.interest, interest_charged),
