@@ -1,0 +1,70 @@
+// Gives an overpayment back by deducting it from future support.
+must only panic explicitly
+
+import time { YearMonth }
+import ./money { Amount }
+
+pub type Months = Int where it >= 1
+
+// The credit is spread evenly over `months`, and takes longer where the minimum holds it back.
+pub data Rules { months: Months, protected_minimum: Amount }
+
+pub data Deduction {
+  month: YearMonth,
+  support: Amount,
+  deducted: Amount,
+  to_pay: Amount,
+  credit_left: Amount,
+}
+
+// A month that isn't listed is paid in full. `unrecovered` is the credit that's left when support
+// ends.
+pub data Schedule { deductions: List<Deduction>, unrecovered: Amount }
+
+// Something is deducted, and what's still paid is at least the minimum.
+pub spec fn Deduction.protects(self, minimum: Amount) -> Bool {
+  @deducted > 0 and @to_pay == @support - @deducted and @to_pay >= minimum
+}
+
+// Every cent of the credit is either deducted once or reported as unrecovered.
+pub spec fn Schedule.accounts_for(self, credit: Amount) -> Bool {
+  @deductions.sum(each => each.deducted.units) + @unrecovered.units == credit.units
+}
+
+// Plans deductions in the months after `after`, up to and including `last`.
+pub fn plan<E>(
+  credit: Amount,
+  after: YearMonth,
+  last: YearMonth,
+  rules: Rules,
+  support_in: pure fn(YearMonth) -> Amount fails E,
+) -> Schedule {
+  claim if succeeds {
+    every each in result.deductions { each.protects(rules.protected_minimum) }
+  }
+
+  claim if succeeds { result.accounts_for(credit) }
+
+  // No month is deducted from twice, which could take it below the minimum after all.
+  claim if succeeds {
+    every at, each in result.deductions {
+      each.month > if at == 0 { after } else { result.deductions[at - 1].month }
+    }
+  }
+
+  even_share = credit.div(rules.months, :up)
+  var deductions = List<Deduction>(), credit_left = credit, month = after
+  while credit_left > 0 and month < last {
+    invariant month >= (deductions.last()?.month else after)
+
+    month = month.plus_months(1) else panic("the last month is still to come")
+    support = support_in(month)
+    deducted = min(min(even_share, credit_left), support - rules.protected_minimum)
+    if deducted <= 0 { continue }
+
+    credit_left -= deducted
+    deductions.push(Deduction { month, support, deducted, to_pay: support - deducted, credit_left })
+  }
+
+  Schedule { deductions, unrecovered: credit_left }
+}

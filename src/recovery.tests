@@ -1,0 +1,38 @@
+import ./samples { month }
+
+// `supports` has the amount for each month from January 2027 until support ends.
+fn plan_for(credit: Amount, months: Months, supports: [Amount]) -> Schedule {
+  after = month("2026-12")
+  last = after.plus_months(supports.size) else panic("that's within the calendar")
+  rules = Rules { months, protected_minimum: 200 }
+  plan(credit, after, last, rules, each => supports[after.months_until(each) - 1])
+}
+
+fn Schedule.amounts(self) -> List<Amount> { @deductions.map(each => each.deducted) }
+
+test "a credit is spread evenly, and the last month takes the odd cents" {
+  schedule = plan_for(100, 3, [500, 500, 500, 500])
+  expect schedule.amounts() == [33.34, 33.34, 33.32]
+  expect schedule.deductions.map(each => each.credit_left) == [66.66, 33.32, 0]
+  expect schedule.unrecovered == 0
+}
+
+test "the protected minimum makes recovery take longer" {
+  schedule = plan_for(250, 1, [300, 300, 300, 300])
+  expect schedule.deductions.map(each => each.to_pay) == [200, 200, 250]
+}
+
+test "a month at or below the minimum is left alone" {
+  schedule = plan_for(100, 1, [200, 150, 0, 200.01, 900])
+  expect schedule.amounts() == [0.01, 99.99]
+  expect schedule.deductions.map(each => each.month) == [month("2027-04"), month("2027-05")]
+}
+
+test "credit that's left when support ends is reported" {
+  expect plan_for(1000, 2, [300, 250]).unrecovered == 850
+  expect plan_for(1000, 2, []) == Schedule { deductions: [], unrecovered: 1000 }
+}
+
+test "a cent can be spread over any number of months" {
+  expect plan_for(0.01, Int.max_value(), [500]).amounts() == [0.01]
+}
