@@ -3,8 +3,7 @@ must only panic explicitly
 
 import time { YearMonth }
 import ./money { Amount }
-
-pub type Months = Int where it >= 1
+import ./calendar { Months }
 
 // The credit is spread evenly over `months`, and takes longer where the minimum holds it back.
 pub data Rules { months: Months, protected_minimum: Amount }

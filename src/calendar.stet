@@ -1,0 +1,20 @@
+// Runs of months.
+must only panic explicitly
+
+import time { YearMonth }
+
+pub type Months = Int where it >= 1
+
+const last_month = YearMonth { year: 9999, month: 12 }
+
+// The `count` months that follow `month`, or as many of them as the calendar has.
+pub fn months_after(month: YearMonth, count: Months) -> List<YearMonth> {
+  first = month.plus_months(1) else return []
+  first.through(month.plus_months(count) else last_month)
+}
+
+expect months_after(YearMonth { year: 2026, month: 11 }, 2).map(each => "{each}")
+  == ["2026-12", "2027-01"]
+
+expect months_after(YearMonth { year: 9999, month: 11 }, Int.max_value()) == [last_month]
+expect months_after(last_month, 1).is_empty()
