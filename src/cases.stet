@@ -3,9 +3,11 @@ must only panic explicitly
 
 import time { Date, YearMonth }
 import ./allocation { Priority }
+import ./catch_up
 import ./ledger { Rate, Receipt, Source }
 import ./money { Amount }
 import ./orders { Child, Order, Proration }
+import ./recovery
 
 // A payment, or an approved direct expense.
 pub data Entry { id: Text, date: Date, amount: Amount }
@@ -20,6 +22,8 @@ pub data Rules {
   proration: Proration,
   priority: Priority,
   yearly_interest_percent: Rate,
+  catch_up: catch_up.Rules,
+  recovery: recovery.Rules,
 
   // For places where a backdated increase bears no interest until the court has decided it. Up to
   // and including this month, no more interest is charged than the old orders would have charged.

@@ -20,9 +20,15 @@ pub data Deduction {
 // ends.
 pub data Schedule { deductions: List<Deduction>, unrecovered: Amount }
 
-// Something is deducted, and what's still paid is at least the minimum.
-pub spec fn Deduction.protects(self, minimum: Amount) -> Bool {
-  @deducted > 0 and @to_pay == @support - @deducted and @to_pay >= minimum
+// What's still paid after each deduction is at least the minimum. No month is deducted from twice,
+// which could take it below the minimum after all.
+pub spec fn Schedule.protects(self, minimum: Amount, after: YearMonth) -> Bool {
+  every at, each in @deductions {
+    each.deducted > 0
+      and each.to_pay == each.support - each.deducted
+      and each.to_pay >= minimum
+      and each.month > if at == 0 { after } else { @deductions[at - 1].month }
+  }
 }
 
 // Every cent of the credit is either deducted once or reported as unrecovered.
@@ -38,17 +44,10 @@ pub fn plan<E>(
   rules: Rules,
   support_in: pure fn(YearMonth) -> Amount fails E,
 ) -> Schedule {
-  claim if succeeds {
-    every each in result.deductions { each.protects(rules.protected_minimum) }
-  }
-
+  claim if succeeds { result.protects(rules.protected_minimum, after) }
   claim if succeeds { result.accounts_for(credit) }
-
-  // No month is deducted from twice, which could take it below the minimum after all.
   claim if succeeds {
-    every at, each in result.deductions {
-      each.month > if at == 0 { after } else { result.deductions[at - 1].month }
-    }
+    every each in result.deductions { each.support == support_in(each.month) }
   }
 
   even_share = credit.div(rules.months, :up)

@@ -1,8 +1,10 @@
 // Helpers that the tests share.
 import time { Date, YearMonth }
 import ./cases { Case, Entry, Rules }
+import ./catch_up
 import ./money { Amount }
 import ./orders { Child, Order }
+import ./recovery
 
 pub fn date(text: Str) -> Date { Date.read(text) else panic("that isn't a date") }
 
@@ -28,6 +30,8 @@ pub fn changed_to(amount: Amount) -> Case {
       proration: :by_day,
       priority: [:current, :arrears, :interest],
       yearly_interest_percent: 12,
+      catch_up: catch_up.Rules { months: 4 },
+      recovery: recovery.Rules { months: 4, protected_minimum: 150 },
     },
   }
 }

@@ -1,0 +1,111 @@
+// The library's entry point: recalculates a case after its order has been changed retroactively.
+must only panic explicitly
+
+import time { Date, YearMonth }
+import ./calendar
+import ./cases { Case }
+import ./catch_up { FutureMonth }
+import ./comparison { Row }
+import ./ledger { Balance }
+import ./orders { support_for }
+import ./recovery
+
+// What happens after the statement's last month.
+pub type Schedule = settled | catch_up(catch_up.Schedule) | recovery(recovery.Schedule)
+
+pub data Recalculation {
+  requested_date: Date,
+  effective_date: Date,
+  months: List<Row>,
+  schedule: Schedule,
+}
+
+// The schedule is the right kind for the balance, and accounts for all of it.
+spec fn Schedule.settles(self, balance: Balance) -> Bool {
+  match self {
+    :settled => balance == Balance {}
+    :catch_up(plan) => balance.net() > 0 and plan.accounts_for(balance)
+    :recovery(plan) => balance.credit > 0 and plan.accounts_for(balance.credit)
+  }
+}
+
+spec fn Schedule.keeps_minimum(self, case: Case) -> Bool {
+  if self is :recovery(plan) {
+    plan.protects(case.rules.recovery.protected_minimum, case.through)
+  } else {
+    true
+  }
+}
+
+fn last_supported_month(case: Case) -> YearMonth {
+  last = case.children.max_by(child => child.support_ends) else panic("a valid case has children")
+  last.support_ends.year_month()
+}
+
+fn schedule_for(case: Case, balance: Balance) -> Schedule {
+  claim if succeeds { result.settles(balance) and result.keeps_minimum(case) }
+
+  rules = case.rules
+  revised_orders = case.revised_orders()
+  if balance.credit > 0 {
+    plan = recovery.plan(
+      balance.credit,
+      case.through,
+      last_supported_month(case),
+      rules.recovery,
+      month => support_for(month, revised_orders, case.children, rules.proration),
+    )
+    return :recovery(plan)
+  }
+
+  if balance.net() == 0 { return :settled }
+
+  future = calendar.months_after(case.through, rules.catch_up.months).map(month => FutureMonth {
+    month,
+    support: support_for(month, revised_orders, case.children, rules.proration),
+  })
+
+  :catch_up(
+    catch_up.plan(
+      balance, rules.catch_up.installment, future, rules.priority, rules.yearly_interest_percent,
+    )
+  )
+}
+
+// Fails with a `cases.Problem`, an `orders.MissingAmount` or `money.TooLarge`.
+pub fn recalculate(case: Case) -> Recalculation {
+  // No month before the permitted effective date changes.
+  claim if succeeds { result.effective_date == case.effective_date() }
+  claim if succeeds {
+    every row in result.months {
+      if row.month < result.effective_date.year_month() { row.revised == row.original }
+    }
+  }
+
+  // Every payment is applied exactly once, in the order of priority, and the account balances.
+  claim if succeeds {
+    is_permutation(result.months.flat_map(row => row.revised.receipts()), case.receipts())
+  }
+
+  claim if succeeds {
+    every row in result.months { row.is_sound(case.rules.priority) }
+  }
+
+  claim if succeeds { comparison.is_chained(result.months) }
+
+  // The schedule deals with exactly the final balance, and never goes below the protected minimum.
+  claim if succeeds {
+    result.months.last() is some(last) and result.schedule.settles(last.revised.closing)
+  }
+
+  claim if succeeds { result.schedule.keeps_minimum(case) }
+
+  months = comparison.compare(case)
+  schedule = schedule_for(case, months[months.size - 1].revised.closing)
+  Recalculation {
+    requested_date: case.requested_date(),
+    effective_date: case.effective_date(),
+    months,
+    schedule,
+  }
+}

@@ -1,0 +1,41 @@
+import ./money { Amount }
+import ./samples { changed_to, date, flat_order }
+
+fn future_payments(case: Case) -> List<Amount> {
+  match recalculate(case).schedule {
+    :settled => []
+    :catch_up(plan) => plan.installments.map(each => each.to_pay)
+    :recovery(plan) => plan.deductions.map(each => each.to_pay)
+  }
+}
+
+test "an account that's paid up needs no schedule" {
+  expect recalculate(changed_to(500)).schedule == :settled
+}
+
+test "an overpayment of 800 comes back without going below 150 a month" {
+  expect future_payments(changed_to(300)) == [150, 150, 150, 150, 150, 250]
+}
+
+test "recovery follows later steps of the order, and stops when support ends" {
+  var case = changed_to(300)
+  case.new_orders.push(flat_order("2026-08-01", 400))
+  case.children[0].support_ends = date("2026-09-15")
+  expect future_payments(case) == [150, 200, 150]
+  expect recalculate(case).schedule is :recovery(plan) and plan.unrecovered == 400
+}
+
+test "arrears are still collected after support has ended" {
+  var case = changed_to(700)
+  case.rules.yearly_interest_percent = 0
+  case.children[0].support_ends = date("2026-08-31")
+  expect future_payments(case) == [900, 900, 200, 200]
+}
+
+test "support that never ends and leaves no room recovers nothing" {
+  var case = changed_to(150)
+  case.rules.proration = :whole_month
+  case.children[0].support_ends = date("9999-12-31")
+  expect recalculate(case).schedule
+    == :recovery(recovery.Schedule { deductions: [], unrecovered: 1400 })
+}
