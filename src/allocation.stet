@@ -31,6 +31,8 @@ fn Debts.set(edit self, debt: Debt, amount: Amount) {
 }
 
 pub fn Debts.less(self, paid: Debts) -> Debts {
+  require paid.current <= @current, paid.arrears <= @arrears, paid.interest <= @interest
+
   Debts {
     current: @current - paid.current,
     arrears: @arrears - paid.arrears,

@@ -1,6 +1,7 @@
 // The facts of a case, the local rules, and the checks that they make sense together.
 must only panic explicitly
 
+import json { Json }
 import time { Date, YearMonth }
 import ./allocation { Priority }
 import ./catch_up
@@ -36,7 +37,7 @@ pub fn Rules.waives_extra_interest(self, month: YearMonth) -> Bool {
 
 pub type NewOrders = List<Order> where it.size > 0, "must have at least one order"
 
-pub data Case {
+pub data Case is Json {
   children: List<Child>,
   old_orders: List<Order>,
   new_orders: NewOrders,  // These replace the old orders from the effective date on.

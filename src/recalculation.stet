@@ -1,6 +1,7 @@
 // The library's entry point: recalculates a case after its order has been changed retroactively.
 must only panic explicitly
 
+import json { Json }
 import time { Date, YearMonth }
 import ./calendar
 import ./cases { Case }
@@ -13,7 +14,7 @@ import ./recovery
 // What happens after the statement's last month.
 pub type Schedule = settled | catch_up(catch_up.Schedule) | recovery(recovery.Schedule)
 
-pub data Recalculation {
+pub data Recalculation is Json {
   requested_date: Date,
   effective_date: Date,
   months: List<Row>,

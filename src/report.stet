@@ -1,0 +1,157 @@
+// Lays a recalculation out for the parents to read.
+must only panic explicitly
+
+import unicode { Align }
+import ./allocation { Split }
+import ./catch_up
+import ./comparison { Row }
+import ./ledger { Balance, Statement }
+import ./money { Money }
+import ./recalculation { Recalculation }
+import ./recovery
+
+fn figure(amount: Money) -> Text { amount.text().with_commas() }
+
+// The first `labels` columns are aligned left, and the figures after them are aligned right.
+fn format_table(labels: Size, take headings: List<Text>, take rows: List<List<Text>>) -> Text {
+  alignments: List<Align> =
+    List.filled_by(headings.size, at => if at < labels { :left } else { :right })
+  rows.insert(0, headings)
+  unicode.format_table(rows, alignments)
+}
+
+fn describe(balance: Balance) -> Text {
+  if balance.credit > 0 { return "a credit of {figure(balance.credit)}" }
+  if balance.net() == 0 { return "nothing owed" }
+  "{figure(balance.net())} owed ({figure(balance.arrears)} arrears, {figure(balance.interest)} interest)"
+}
+
+fn summary(result: Recalculation) -> Text {
+  var text = "The change takes effect on {result.effective_date}.\n"
+  if result.effective_date != result.requested_date {
+    text.add(
+      "The order says {result.requested_date}, but the local rules don't reach that far back.\n"
+    )
+  }
+
+  if result.months.last() is some(last) {
+    text.add("\nAt the end of {last.month}\n")
+    text.add("  Old order: {describe(last.original.closing)}\n")
+    text.add("  New order: {describe(last.revised.closing)}\n")
+  }
+
+  text
+}
+
+fn received(statement: Statement) -> Money {
+  var total: Money = 0
+  for each in statement.applications {
+    total = total.checked_add(each.receipt.amount)
+      else panic("receipts are at most a month's debts and credit")
+  }
+
+  total
+}
+
+fn months_table(months: [Row]) -> Text {
+  headings: List<Text> = [
+    "Month", "Received", "Old due", "New due", "Old interest", "New interest", "Old balance",
+    "New balance", "Difference",
+  ]
+  rows: List<List<Text>> = months.map(row => [
+    "{row.month}",
+    figure(received(row.revised)),
+    figure(row.original.support),
+    figure(row.revised.support),
+    figure(row.original.interest_charged),
+    figure(row.revised.interest_charged),
+    figure(row.original.closing.net()),
+    figure(row.revised.closing.net()),
+    figure(row.difference()),
+  ])
+
+  "Month by month (a negative balance is a credit)\n{format_table(1, headings, rows)}"
+}
+
+fn split_cells(split: Split) -> List<Text> {
+  [split.paid.current, split.paid.arrears, split.paid.interest, split.surplus].map(
+    part => figure(part)
+  )
+}
+
+// A receipt gets a second line if the old order applied it differently.
+fn receipts_table(months: [Row]) -> Text {
+  var rows = List<List<Text>>()
+  for row in months {
+    for at, each in row.revised.applications {
+      receipt = each.receipt
+      kind = match receipt.source {
+        :payment => "payment"
+        :direct_expense => "expense"
+      }
+
+      label: List<Text> = ["{receipt.date}", kind, receipt.id, figure(receipt.amount)]
+      rows.push(label + split_cells(each.split))
+
+      earlier = row.original.applications.get(at) else panic("both statements have each receipt")
+      if earlier.split != each.split {
+        old_label: List<Text> = ["", "", "", "was"]
+        rows.push(old_label + split_cells(earlier.split))
+      }
+    }
+  }
+
+  if rows.is_empty() { return "Nothing was received.\n" }
+  headings: List<Text> = [
+    "Date", "Kind", "Id", "Amount", "Current", "Arrears", "Interest", "Credit",
+  ]
+  "How each payment is applied\n{format_table(3, headings, rows)}"
+}
+
+fn catch_up_table(plan: catch_up.Schedule) -> Text {
+  headings: List<Text> = ["Month", "Support", "Extra", "To pay", "Interest", "Still owed"]
+  rows: List<List<Text>> = plan.installments.map(each => [
+    "{each.month}",
+    figure(each.support),
+    figure(each.extra),
+    figure(each.to_pay),
+    figure(each.interest_charged),
+    figure(each.closing.net()),
+  ])
+
+  var text = "Catching up\n{format_table(1, headings, rows)}"
+  if plan.remaining.net() > 0 {
+    text.add("This doesn't clear the debt. It leaves {describe(plan.remaining)}.\n")
+  }
+
+  text
+}
+
+fn recovery_table(plan: recovery.Schedule) -> Text {
+  headings: List<Text> = ["Month", "Support", "Deducted", "To pay", "Credit left"]
+  rows: List<List<Text>> = plan.deductions.map(each => [
+    "{each.month}",
+    figure(each.support),
+    figure(each.deducted),
+    figure(each.to_pay),
+    figure(each.credit_left),
+  ])
+
+  var text = "Using the credit (any other month is paid in full)\n"
+  if not rows.is_empty() { text.add(format_table(1, headings, rows)) }
+  if plan.unrecovered > 0 {
+    text.add("{figure(plan.unrecovered)} can't be recovered from future support.\n")
+  }
+
+  text
+}
+
+pub fn render(result: Recalculation) -> Text {
+  schedule = match result.schedule {
+    :settled => "There's nothing to catch up on or to recover.\n"
+    :catch_up(plan) => catch_up_table(plan)
+    :recovery(plan) => recovery_table(plan)
+  }
+
+  "{summary(result)}\n{months_table(result.months)}\n{receipts_table(result.months)}\n{schedule}"
+}
