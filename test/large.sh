@@ -1,0 +1,33 @@
+#!/bin/sh
+# Runs cases far larger than any real one through the built program, $PROGRAM.
+set -eu
+
+# Prints a case that starts in the year 1. Its arguments are the new monthly amount, the number of
+# years paid at the old amount of 400, the statement's last month and the yearly interest.
+make_case() {
+  awk -v amount="$1" -v years="$2" -v through="$3" -v percent="$4" 'BEGIN {
+    print "{\"children\": [{\"name\": \"Ana\", \"support_ends\": \"9999-12-31\"}],"
+    print "\"old_orders\": [{\"from\": \"0001-01-01\", \"monthly\": {\"undivided\": 400}}],"
+    print "\"new_orders\": [{\"from\": \"0002-01-01\", \"monthly\": {\"undivided\": " amount "}}],"
+    print "\"filed\": \"0002-01-01\", \"through\": \"" through "\", \"payments\": ["
+    for (i = years * 24 - 1; i >= 0; i--)
+      printf "{\"id\": \"%d\", \"date\": \"%04d-%02d-15\", \"amount\": 200}%s\n",
+        i, 1 + i / 24, 1 + i % 12, (i ? "," : "")
+    print "], \"rules\": {\"backdating\": \"unlimited\", \"proration\": \"by_day\","
+    print "\"priority\": [\"current\", \"interest\", \"arrears\"],"
+    print "\"yearly_interest_percent\": " percent ", \"catch_up\": {\"months\": 1000000},"
+    print "\"recovery\": {\"months\": 1000000, \"protected_minimum\": 100}}}"
+  }'
+}
+
+# The whole calendar, with 239,976 payments in reverse order. 9,998 years were overpaid by 1,200.
+make_case 300 9999 9999-12 6 | "$PROGRAM" > out
+grep -qF "New order: a credit of 11,997,600.00" out
+[ "$(grep -c '15  payment ' out)" = 239976 ]
+
+# The longest schedules, which run to the end of the calendar.
+make_case 300 2 0002-12 6 | "$PROGRAM" > out
+tail -n 1 out | grep -qF "0.36 can't be recovered"
+
+make_case 100000 2 0002-12 0 | "$PROGRAM" --json > out
+grep -qF '"remaining":{"arrears":0.00,"interest":0.00,"credit":0.00}' out
