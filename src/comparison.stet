@@ -35,6 +35,7 @@ pub spec fn is_chained(rows: [Row]) -> Bool {
 // The account starts with the first order or receipt.
 fn first_month(case: Case, receipts: [Receipt]) -> YearMonth {
   claim result <= case.through
+  claim every receipt in receipts { result <= receipt.date.year_month() }
 
   var first = min(case.through, case.effective_date().year_month())
   for order in case.old_orders { first = min(first, order.from.year_month()) }
@@ -46,6 +47,14 @@ fn first_month(case: Case, receipts: [Receipt]) -> YearMonth {
 fn dated_up_to(month: YearMonth, receipts: [Receipt]) -> [Receipt] {
   end = receipts.find_where(receipt => receipt.date.year_month() > month) else receipts.size
   receipts[..end]
+}
+
+// The rows are consecutive months, and each holds only the receipts that are dated in it.
+pub spec fn is_dated(rows: [Row]) -> Bool {
+  every at, row in rows {
+    (at == 0 or rows[at - 1].month.months_until(row.month) == 1)
+      and every receipt in row.revised.receipts() { receipt.date.year_month() == row.month }
+  }
 }
 
 // Returns a row for each month, up to and including `case.through`.
@@ -65,7 +74,7 @@ pub fn compare(case: Case) -> List<Row> {
     every row in result { row.is_sound(case.rules.priority) }
   }
 
-  claim if succeeds { is_chained(result) }
+  claim if succeeds { is_chained(result) and is_dated(result) }
 
   case.validate()
   rules = case.rules
@@ -85,7 +94,9 @@ pub fn compare(case: Case) -> List<Row> {
     }
 
     invariant every row in rows { row.is_sound(rules.priority) }
-    invariant is_chained(rows)
+    invariant is_chained(rows) and is_dated(rows)
+    invariant if rows.last() is some(last) { last.month.months_until(month) == 1 }
+    invariant every receipt in receipts[applied..] { receipt.date.year_month() >= month }
     invariant original_balance == (rows.last()?.original.closing else Balance {})
     invariant revised_balance == (rows.last()?.revised.closing else Balance {})
 

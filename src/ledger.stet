@@ -99,6 +99,7 @@ pub fn run_month(
   claim if succeeds { result.opening == opening and result.support == support }
   claim if succeeds { result.receipts() == receipts }
   claim if succeeds { result.is_sound(priority) }
+  claim if succeeds and opening.credit > 0 { result.interest_charged == 0 }
   claim if succeeds and max_interest is some(limit) { result.interest_charged <= limit }
 
   var owed = Debts { current: support, arrears: opening.arrears, interest: opening.interest }
@@ -110,6 +111,7 @@ pub fn run_month(
     }
 
     invariant credit == 0 or (owed.arrears == 0 and owed.interest == 0)
+    invariant owed.arrears <= opening.arrears
     invariant is_left_after(owed, applications, opening, support)
     invariant every index, each in applications {
       is_left_after(each.owed, applications[..index], opening, support)

@@ -245,3 +245,15 @@ test "a parent who follows the schedule ends where it says" (sketch: Sketch) {
 
   expect recalculate(case).months.last()?.revised.closing == promised
 }
+
+test "less support never leaves the paying parent owing more, nor more support less" (
+  sketch: Sketch,
+) {
+  var never_raised = true, never_lowered = true
+  for row in recalculate(sketch.to_case()).months {
+    if row.revised.support > row.original.support { never_raised = false }
+    if row.revised.support < row.original.support { never_lowered = false }
+    if never_raised { expect row.difference() <= 0 }
+    if never_lowered { expect row.difference() >= 0 }
+  }
+}

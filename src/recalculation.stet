@@ -92,7 +92,9 @@ pub fn recalculate(case: Case) -> Recalculation {
     every row in result.months { row.is_sound(case.rules.priority) }
   }
 
-  claim if succeeds { comparison.is_chained(result.months) }
+  claim if succeeds {
+    comparison.is_chained(result.months) and comparison.is_dated(result.months)
+  }
 
   // The schedule deals with exactly the final balance, and never goes below the protected minimum.
   claim if succeeds {
