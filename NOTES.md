@@ -9,6 +9,8 @@
    Otherwise a parent could be in arrears, and charged interest, while holding a credit.
 3. **What becomes of credit that future months can't absorb?** It's reported as left over. Whether
    it's refunded is for the court to say.
+4. **What if the order reaches further back than the local rules permit?** It takes effect on the
+   earliest permitted date, and the result gives both dates. The case isn't refused.
 
 ## Rules that must always hold
 1. No month before the permitted effective date changes.
@@ -18,3 +20,27 @@
 5. No money appears or vanishes: the balance is the support and interest charged, less what was paid.
 6. Nobody is in arrears, or charged interest, while they hold a credit.
 7. A schedule never collects more than is owed, or gives back more than was overpaid.
+
+## Other rules
+- The account starts empty, in the month of the first order or payment. There's no opening balance,
+  so earlier arrears have to be given as the orders and payments that led to them.
+- From the effective date on, the new orders replace every old one, even one with a later date.
+- A `per_child` order charges nothing for a child that it doesn't name. An `undivided` order holds
+  in full until the last child's support ends.
+- A month's support is current for that whole month, and what's unpaid at its end becomes arrears.
+  That includes the statement's last month, so `through` should be a month that's over.
+- Interest is a twelfth of the yearly rate. It's charged at the end of each month, on the arrears of
+  earlier months that are still unpaid then. Neither interest nor credit earns interest.
+- Prorated support and interest are each rounded once a month, to the nearest cent, with halves up.
+- Payments and expenses are applied by date. On the same day, payments come first, as they're listed.
+- Credit is used at the end of a month, for the support that the month's payments didn't cover.
+- A deduction is at most the credit divided by `months`, rounded up to a cent. A month whose support
+  is already at or below the protected minimum has none.
+- Catch-up installments go on after support ends, and interest runs until the arrears are paid.
+- A schedule stops at December 9999, where the calendar ends.
+- A case is refused if it has no children or no new order, repeats an id or a child's name, has two
+  old or two new orders from one date, names an unknown child, or ends support before it starts. So
+  is one with an unknown field, or with a payment, an expense or an interest waiver after `through`.
+- A `by_count` order is refused if a month that's worked out needs an amount that it doesn't list.
+- Amounts can't be negative, so leave out a payment that bounced. An amount or a balance above
+  10^15 is refused, to keep the arithmetic exact.
