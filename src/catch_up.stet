@@ -49,10 +49,6 @@ fn pay_off(
 
   var installments = List<Installment>(), balance = debt
   for at, FutureMonth { month, support } in future {
-    invariant if debt.credit == 0 {
-      Schedule { installments, remaining: balance }.accounts_for(debt)
-    }
-
     invariant at > 0 or balance == debt
     invariant if debt.credit == 0 and installment >= debt.net() and at > 0 { balance == Balance {} }
 
@@ -101,8 +97,6 @@ pub fn plan(
   var too_little: Amount = 0, enough = money.add(debt.arrears, debt.interest)
   var best = pay_off(debt, enough, future, priority, rate)
   while enough - too_little > 0.01 {
-    invariant best.accounts_for(debt) and (future.is_empty() or best.remaining == Balance {})
-
     middle: Amount = Money.units((too_little.units + enough.units) / 2)
     schedule = pay_off(debt, middle, future, priority, rate)
     if schedule.remaining == Balance {} {

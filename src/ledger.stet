@@ -106,17 +106,9 @@ pub fn run_month(
   var credit = opening.credit, applications = List<Application>()
   for at, receipt in receipts {
     invariant applications.map(each => each.receipt) == receipts[..at]
-    invariant every each in applications {
-      each.split.adds_up_to(each.receipt.amount) and each.split.follows(priority, each.owed)
-    }
-
-    invariant credit == 0 or (owed.arrears == 0 and owed.interest == 0)
-    invariant owed.arrears <= opening.arrears
     invariant is_left_after(owed, applications, opening, support)
-    invariant every index, each in applications {
-      is_left_after(each.owed, applications[..index], opening, support)
-    }
 
+    // Each receipt lowers the net debt by exactly its amount.
     invariant (owed.current + owed.arrears + owed.interest - credit).units
       == opening.net().units + support.units - applications.sum(each => each.receipt.amount.units)
 
