@@ -62,10 +62,10 @@ NOTES.md has the open questions, and the details of rounding and timing.
 Whenever `recalculate` returns a result:
 
 - In every month before the one with the effective date, the old and new accounts are identical. The
-  effective date is never before the new order's, nor in a month further back than the rules allow.
+  effective date is never before the first new order's, nor in a month that the rules don't reach.
 - In both accounts, every payment and expense is applied exactly once, in full, in its own month.
 - No debt is overpaid, none is paid until those ahead of it are cleared, and credit comes last.
-- Each balance is the previous one, plus the support and interest charged, less what was received.
+- Each net balance is the previous one, plus the support and interest charged, less what was received.
   Nobody holds a credit and a debt at once, or is charged interest in a month that opens in credit.
 - A month with a deduction still pays at least the protected minimum, and no month has two.
 - The deductions and what's reported as unrecovered add up to the credit. Catch-up payments add up to
@@ -74,8 +74,8 @@ Whenever `recalculate` returns a result:
 ## What's only tested
 
 - The amount of each month's support and interest, including the split within the month of the
-  effective date, and the sequence of payments within a month. Generated cases are compared with an
-  independent day-by-day model.
+  effective date, the sequence of payments within a month, and how a month's closing balance divides
+  between arrears and interest. Generated cases are compared with an independent day-by-day model.
 - That a schedule is even, that its installment is the smallest that works, and that a parent who
   follows it ends with the balance that it promises.
 - That sound cases are accepted and faulty ones refused, and the JSON and the printed report.

@@ -15,6 +15,11 @@ pub data Debts { current: Amount = 0, arrears: Amount = 0, interest: Amount = 0 
 pub data Split { paid: Debts, surplus: Amount }
 
 pub fn Debts.get(self, debt: Debt) -> Amount {
+  // The rule of priority is stated in terms of this function, so it's pinned down here.
+  claim if debt == :current { result == @current }
+  claim if debt == :arrears { result == @arrears }
+  claim if debt == :interest { result == @interest }
+
   match debt {
     :current => @current
     :arrears => @arrears

@@ -79,6 +79,9 @@ fn Entry.receipt(self, source: Source) -> Receipt {
 
 // The payments and then the direct expenses, as they were supplied.
 pub fn Case.receipts(self) -> List<Receipt> {
+  claim result.map(each => (each.id, each.date, each.amount))
+    == (@payments + @direct_expenses).map(each => (each.id, each.date, each.amount))
+
   @payments.map(entry => entry.receipt(:payment))
     + @direct_expenses.map(entry => entry.receipt(:direct_expense))
 }

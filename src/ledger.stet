@@ -36,7 +36,10 @@ pub data Statement {
 pub spec fn Statement.receipts(self) -> [Receipt] { @applications.map(each => each.receipt) }
 
 pub spec fn Statement.is_sound(self, priority: Priority) -> Bool {
-  @applies_in_full(priority) and @tracks_debts() and @is_balanced()
+  @applies_in_full(priority)
+    and @tracks_debts()
+    and @is_balanced()
+    and (@opening.credit == 0 or @interest_charged == 0)
 }
 
 // Each receipt is applied in full, by the order of priority.
@@ -99,7 +102,6 @@ pub fn run_month(
   claim if succeeds { result.opening == opening and result.support == support }
   claim if succeeds { result.receipts() == receipts }
   claim if succeeds { result.is_sound(priority) }
-  claim if succeeds and opening.credit > 0 { result.interest_charged == 0 }
   claim if succeeds and max_interest is some(limit) { result.interest_charged <= limit }
 
   var owed = Debts { current: support, arrears: opening.arrears, interest: opening.interest }
