@@ -23,7 +23,8 @@ fn format_table(labels: Size, take headings: List<Text>, take rows: List<List<Te
 fn describe(balance: Balance) -> Text {
   if balance.credit > 0 { return "a credit of {figure(balance.credit)}" }
   if balance.net() == 0 { return "nothing owed" }
-  "{figure(balance.net())} owed ({figure(balance.arrears)} arrears, {figure(balance.interest)} interest)"
+  parts = "{figure(balance.arrears)} arrears, {figure(balance.interest)} interest"
+  "{figure(balance.net())} owed ({parts})"
 }
 
 fn summary(result: Recalculation) -> Text {
