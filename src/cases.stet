@@ -149,8 +149,25 @@ fn Case.earliest_permitted(self) -> Date? {
   }
 }
 
+// The local rules let a change reach this day. The limit falls on the same day of the month as the
+// filing, or on the last day of a month that's too short to have it.
+spec fn Case.may_reach(self, day: Date) -> Bool {
+  :months_before_filing(limit) = @rules.backdating else return true
+  months_back = (@filed.year - day.year) * 12 + @filed.month - day.month
+  is_last_day = day.day == time.days_in_month(day.year, day.month)
+  months_back < limit or (months_back == limit and (day.day >= @filed.day or is_last_day))
+}
+
+// A new order has begun by this day, and the local rules let it reach that far back.
+pub spec fn Case.is_changed_on(self, day: Date) -> Bool {
+  @may_reach(day) and any order in @new_orders { order.from <= day }
+}
+
 // The requested date, moved forward if the local rules don't reach that far back.
 pub fn Case.effective_date(self) -> Date {
+  // It's neither a day early nor a day late.
+  claim every day: Date { (day >= result) == @is_changed_on(day) }
+
   claim result >= @requested_date()
   claim if @rules.backdating is :months_before_filing(months) {
     (@filed.year - result.year) * 12 + @filed.month - result.month <= months

@@ -15,6 +15,17 @@ test "a change reaches back only as far as the local rules allow" {
   expect effective_under(:unlimited) == date("2026-03-01")
 }
 
+test "a limit that lands in February stops at its last day" {
+  var case = changed_to(600)
+  case.new_orders = [flat_order("2020-01-01", 600)]
+  case.filed = date("2026-03-30")
+  case.rules.backdating = :months_before_filing(1)
+  expect case.effective_date() == date("2026-02-28")
+
+  case.rules.backdating = :months_before_filing(25)
+  expect case.effective_date() == date("2024-02-29")
+}
+
 test "the new orders replace the old ones from the effective date on" {
   var case = changed_to(600)
   case.filed = date("2026-04-10")

@@ -75,8 +75,14 @@ fn schedule_for(case: Case, balance: Balance) -> Schedule {
 
 // Fails with a `cases.Problem`, an `orders.MissingAmount` or `money.TooLarge`.
 pub fn recalculate(case: Case) -> Recalculation {
-  // No month before the permitted effective date changes.
+  // The change takes effect on the first day that both the new orders and the local rules allow.
+  claim if succeeds { result.requested_date == case.requested_date() }
   claim if succeeds { result.effective_date == case.effective_date() }
+  claim if succeeds {
+    every day: Date { (day >= result.effective_date) == case.is_changed_on(day) }
+  }
+
+  // No month before the permitted effective date changes.
   claim if succeeds {
     every row in result.months {
       if row.month < result.effective_date.year_month() { row.revised == row.original }
