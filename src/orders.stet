@@ -30,6 +30,55 @@ pub MissingAmount is Shown {
   }
 }
 
+// The order with the latest date on or before this day. A valid case has no ties.
+pub spec fn governing(orders: [Order], day: Date) -> Order? {
+  claim (result is none) == every order in orders { order.from > day }
+  claim if result is some(found) {
+    found.from <= day
+      and (any order in orders { identical(order, found) })
+      and every order in orders { order.from > day or order.from <= found.from }
+  }
+
+  last = orders.last() else return none
+  other = governing(orders[..orders.size - 1], day)
+  if last.from > day or (other is some(found) and found.from > last.from) { other } else { last }
+}
+
+// The monthly amount, in cents, that these orders set on this day.
+pub spec fn cents_on(orders: [Order], children: [Child], day: Date) -> Int {
+  order = governing(orders, day) else return 0
+  order.monthly.cents_for(children, day)
+}
+
+pub spec fn Terms.cents_for(self, children: [Child], day: Date) -> Int {
+  count = children.count(child => child.is_eligible(day))
+  if count == 0 { return 0 }
+
+  match self {
+    :undivided(total) => total.units
+    :by_count(totals) => totals.get(count - 1)?.units else 0
+    :per_child(amounts) => children.sum(child => child.cents_from(amounts, day))
+  }
+}
+
+spec fn Child.is_eligible(self, day: Date) -> Bool {
+  (@support_starts else day) <= day <= @support_ends
+}
+
+spec fn Child.cents_from(self, amounts: Map<Text, Amount>, day: Date) -> Int {
+  if @is_eligible(day) { amounts.get(@name)?.units else 0 } else { 0 }
+}
+
+// A month's support in cents, given the monthly amount on each of its days.
+pub spec fn prorated(month: YearMonth, proration: Proration, cents: fn(Date) -> Int) -> Int {
+  first = month.first_day()
+  if proration == :whole_month { return cents(first) }
+
+  days = time.days_in_month(month.year, month.month)
+  total = range_list(1, days + 1).sum(day => cents(first.with_day(day)))
+  (2 * total + days) / (2 * days)
+}
+
 fn Child.is_supported_on(self, day: Date) -> Bool {
   day <= @support_ends
     and (@support_starts is none or @support_starts is some(start) and start <= day)
@@ -37,8 +86,12 @@ fn Child.is_supported_on(self, day: Date) -> Bool {
 
 // The orders may be listed in any sequence.
 pub fn in_force(orders: [Order], day: Date) -> read Order? {
+  claim identical(result, governing(orders, day))
+
   var latest: read Order? = none
-  for order in orders {
+  for at, order in orders {
+    invariant identical(latest, governing(orders[..at], day))
+
     if order.from > day { continue }
     if latest is some(found) and found.from > order.from { continue }
     latest = order
@@ -49,6 +102,8 @@ pub fn in_force(orders: [Order], day: Date) -> read Order? {
 
 // The monthly amount that's in force on this day.
 fn monthly_amount(orders: [Order], children: [Child], day: Date) -> Amount {
+  claim if succeeds { result.units == cents_on(orders, children, day) }
+
   order = in_force(orders, day) else return 0
   count = children.count(child => child.is_supported_on(day))
   if count == 0 { return 0 }
@@ -76,13 +131,25 @@ pub fn support_for(
   children: [Child],
   proration: Proration,
 ) -> Amount {
+  claim if succeeds {
+    result.units == prorated(month, proration, day => cents_on(orders, children, day))
+  }
+
   match proration {
     :whole_month => monthly_amount(orders, children, month.first_day())
     :by_day => {
       days = month.last_day().day
       var total: Money = 0
-      for day in 1..=days {
+      for day in 1..days + 1 {
+        invariant total.units == range_list(1, day)
+          .sum(each => cents_on(orders, children, month.first_day().with_day(each)))
+
         total += monthly_amount(orders, children, month.first_day().with_day(day))
+      }
+
+      prove days == time.days_in_month(month.year, month.month)
+      prove total.div(days, :half_up).units == (2 * total.units + days) / (2 * days) by {
+        cases days
       }
 
       Amount.of(total.div(days, :half_up)) else panic("an average is within its items' range")
