@@ -7,7 +7,7 @@ import ./allocation { Priority }
 import ./catch_up
 import ./ledger { Rate, Receipt, Source }
 import ./money { Amount }
-import ./orders { Child, Order, Proration }
+import ./orders { cents_on, Child, Order, prorated, Proration }
 import ./recovery
 
 // A payment, or an approved direct expense.
@@ -179,11 +179,43 @@ pub fn Case.effective_date(self) -> Date {
   if @earliest_permitted() is some(limit) and limit > requested { limit } else { requested }
 }
 
+// A month's support in cents, as the old orders alone would have it.
+pub spec fn Case.old_support(self, month: YearMonth) -> Int {
+  prorated(month, @rules.proration, day => cents_on(@old_orders, @children, day))
+}
+
+// A month's support in cents after the change. Each day that it doesn't reach keeps the old amount.
+pub spec fn Case.revised_support(self, month: YearMonth) -> Int {
+  prorated(month, @rules.proration, day => @revised_cents_on(day))
+}
+
+pub spec fn Case.revised_cents_on(self, day: Date) -> Int {
+  cents_on(if @is_changed_on(day) { @new_orders } else { @old_orders }, @children, day)
+}
+
+// A month that ends before the effective date keeps its support.
+pub proof fn earlier_support_stands(case: Case, month: YearMonth) {
+  claim if month < case.effective_date().year_month() {
+    case.revised_support(month) == case.old_support(month)
+  }
+}
+
 // The old orders up to the effective date, and the new ones from then on.
 pub fn Case.revised_orders(self) -> List<Order> {
+  claim every day: Date { cents_on(result, @children, day) == @revised_cents_on(day) }
+  claim every month: YearMonth {
+    prorated(month, @rules.proration, day => cents_on(result, @children, day))
+      == @revised_support(month)
+  }
+
   effective = @effective_date()
   first = orders.in_force(@new_orders, effective) else panic("a new order has begun by then")
   var revised = @old_orders.filter(order => order.from < effective)
   revised.push(Order { from: effective, monthly: first.monthly })
-  revised + @new_orders.filter(order => order.from > effective)
+  revised += @new_orders.filter(order => order.from > effective)
+  prove every day: Date { cents_on(revised, @children, day) == @revised_cents_on(day) } by {
+    orders.spliced(@old_orders, @new_orders, Order { from: effective, monthly: first.monthly }, day)
+  }
+
+  revised
 }

@@ -20,6 +20,13 @@ pub spec fn Row.is_sound(self, priority: Priority) -> Bool {
     and @revised.is_sound(priority)
 }
 
+// The original account charges what the old orders alone call for. The revised one does too, for
+// each day before the effective date.
+pub spec fn Row.charges_support(self, case: Case) -> Bool {
+  @original.support.units == case.old_support(@month)
+    and @revised.support.units == case.revised_support(@month)
+}
+
 // The account starts empty, and each month opens with the balance that the last one closed with.
 pub spec fn is_chained(rows: [Row]) -> Bool {
   every at, row in rows {
@@ -74,6 +81,10 @@ pub fn compare(case: Case) -> List<Row> {
     every row in result { row.is_sound(case.rules.priority) }
   }
 
+  claim if succeeds {
+    every row in result { row.charges_support(case) }
+  }
+
   claim if succeeds { is_chained(result) and is_dated(result) }
 
   case.validate()
@@ -94,6 +105,7 @@ pub fn compare(case: Case) -> List<Row> {
     }
 
     invariant every row in rows { row.is_sound(rules.priority) }
+    invariant every row in rows { row.charges_support(case) }
     invariant is_chained(rows) and is_dated(rows)
     invariant if rows.last() is some(last) { last.month.months_until(month) == 1 }
     invariant every receipt in receipts[applied..] { receipt.date.year_month() >= month }
@@ -105,6 +117,7 @@ pub fn compare(case: Case) -> List<Row> {
     original = run_month(original_balance, old_support, received, rules.priority, rate)
 
     // Before the effective date, the original statement stands as it is.
+    proof cases.earlier_support_stands(case, month)
     revised = if month < effective_month {
       original
     } else {
@@ -118,6 +131,7 @@ pub fn compare(case: Case) -> List<Row> {
       run_month(revised_balance, new_support, received, rules.priority, rate, max_interest)
     }
 
+    prove revised.support.units == case.revised_support(month)
     applied += received.size
     original_balance = original.closing
     revised_balance = revised.closing

@@ -1,6 +1,8 @@
 // Works out the support that's due for a month, from the orders and the children's dates.
 must only panic explicitly
 
+part proofs/orders
+
 import time { Date, YearMonth }
 import ./money { Amount, Money }
 

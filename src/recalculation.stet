@@ -89,6 +89,11 @@ pub fn recalculate(case: Case) -> Recalculation {
     }
   }
 
+  // Each day is charged under the old orders, until the change reaches it in the revised account.
+  claim if succeeds {
+    every row in result.months { row.charges_support(case) }
+  }
+
   // Every payment is applied exactly once, in the order of priority, and the account balances.
   claim if succeeds {
     is_permutation(result.months.flat_map(row => row.revised.receipts()), case.receipts())
