@@ -9,6 +9,9 @@ const last_month = YearMonth { year: 9999, month: 12 }
 
 // The `count` months that follow `month`, or as many of them as the calendar has.
 pub fn months_after(month: YearMonth, count: Months) -> List<YearMonth> {
+  claim result.size == min(count, (9999 - month.year) * 12 + 12 - month.month)
+  claim every at, each in result { month.months_until(each) == at + 1 }
+
   first = month.plus_months(1) else return []
   first.through(month.plus_months(count) else last_month)
 }

@@ -33,6 +33,13 @@ pub spec fn Schedule.accounts_for(self, debt: Balance) -> Bool {
     and every each in @installments { each.to_pay == each.support + each.extra }
 }
 
+// The installments take the future months in turn, each with its own support.
+spec fn keeps_to(installments: [Installment], future: [FutureMonth]) -> Bool {
+  installments.size <= future.size and every at, each in installments {
+    each.month == future[at].month and each.support == future[at].support
+  }
+}
+
 // Pays `installment` on top of each month's support until the debt is gone. The payments go through
 // the same ledger as past ones, so a later statement will agree with the schedule.
 fn pay_off(
@@ -42,6 +49,7 @@ fn pay_off(
   priority: Priority,
   rate: Rate,
 ) -> Schedule {
+  claim if succeeds { keeps_to(result.installments, future) }
   claim if succeeds and debt.credit == 0 { result.accounts_for(debt) }
   claim if succeeds and debt.credit == 0 and installment >= debt.net() and future.size > 0 {
     result.remaining == Balance {}
@@ -49,6 +57,7 @@ fn pay_off(
 
   var installments = List<Installment>(), balance = debt
   for at, FutureMonth { month, support } in future {
+    invariant installments.size == at and keeps_to(installments, future)
     invariant at > 0 or balance == debt
     invariant if debt.credit == 0 and installment >= debt.net() and at > 0 { balance == Balance {} }
 
@@ -88,6 +97,7 @@ pub fn plan(
   rate: Rate,
 ) -> Schedule {
   require debt.credit == 0
+  claim if succeeds { keeps_to(result.installments, future) }
   claim if succeeds { result.accounts_for(debt) }
   claim if succeeds and installment is none and future.size > 0 { result.remaining == Balance {} }
 

@@ -38,6 +38,22 @@ spec fn Schedule.keeps_minimum(self, case: Case) -> Bool {
   }
 }
 
+// Each future month's support is what the revised orders call for. Installments start straight
+// after the statement, and take no more months than the rules allow.
+spec fn Schedule.charges_support(self, case: Case) -> Bool {
+  match self {
+    :settled => true
+    :catch_up(plan) => plan.installments.size <= case.rules.catch_up.months
+      and every at, each in plan.installments {
+        case.through.months_until(each.month) == at + 1
+          and each.support.units == case.revised_support(each.month)
+      }
+    :recovery(plan) => every each in plan.deductions {
+      each.support.units == case.revised_support(each.month)
+    }
+  }
+}
+
 fn last_supported_month(case: Case) -> YearMonth {
   last = case.children.max_by(child => child.support_ends) else panic("a valid case has children")
   last.support_ends.year_month()
@@ -45,6 +61,7 @@ fn last_supported_month(case: Case) -> YearMonth {
 
 fn schedule_for(case: Case, balance: Balance) -> Schedule {
   claim if succeeds { result.settles(balance) and result.keeps_minimum(case) }
+  claim if succeeds { result.charges_support(case) }
 
   rules = case.rules
   revised_orders = case.revised_orders()
@@ -113,6 +130,7 @@ pub fn recalculate(case: Case) -> Recalculation {
   }
 
   claim if succeeds { result.schedule.keeps_minimum(case) }
+  claim if succeeds { result.schedule.charges_support(case) }
 
   months = comparison.compare(case)
   schedule = schedule_for(case, months[months.size - 1].revised.closing)
