@@ -200,6 +200,14 @@ pub proof fn earlier_support_stands(case: Case, month: YearMonth) {
   }
 }
 
+// Nothing is due once every child's support has ended.
+pub proof fn support_ends(case: Case, month: YearMonth) {
+  require every child in case.children { child.support_ends.year_month() < month }
+  claim case.revised_support(month) == 0
+
+  prove every day: Date { day.year_month() != month or case.revised_cents_on(day) == 0 }
+}
+
 // The old orders up to the effective date, and the new ones from then on.
 pub fn Case.revised_orders(self) -> List<Order> {
   claim every day: Date { cents_on(result, @children, day) == @revised_cents_on(day) }

@@ -8,6 +8,7 @@ import ./cases { Case }
 import ./catch_up { FutureMonth }
 import ./comparison { Row }
 import ./ledger { Balance }
+import ./money { Amount }
 import ./orders { support_for }
 import ./recovery
 
@@ -54,14 +55,35 @@ spec fn Schedule.charges_support(self, case: Case) -> Bool {
   }
 }
 
+// Credit comes back as fast as the rules allow. While any is left, a future month is passed over
+// only if its support is at or below the minimum.
+spec fn Schedule.recovers_promptly(self, case: Case, credit: Amount) -> Bool {
+  :recovery(plan) = self else return true
+  plan.takes_shares(credit, case.rules.recovery) and every month: YearMonth {
+    if month > case.through and plan.passes_over(month) {
+      case.revised_support(month) <= case.rules.recovery.protected_minimum.units
+    }
+  }
+}
+
 fn last_supported_month(case: Case) -> YearMonth {
+  claim every month: YearMonth { month <= result or case.revised_support(month) == 0 }
+
   last = case.children.max_by(child => child.support_ends) else panic("a valid case has children")
+  prove every child in case.children { child.support_ends <= last.support_ends }
+  prove every month: YearMonth {
+    if month > last.support_ends.year_month() { case.revised_support(month) == 0 }
+  } by {
+    cases.support_ends(case, month)
+  }
+
   last.support_ends.year_month()
 }
 
 fn schedule_for(case: Case, balance: Balance) -> Schedule {
   claim if succeeds { result.settles(balance) and result.keeps_minimum(case) }
   claim if succeeds { result.charges_support(case) }
+  claim if succeeds { result.recovers_promptly(case, balance.credit) }
 
   rules = case.rules
   revised_orders = case.revised_orders()
@@ -131,6 +153,10 @@ pub fn recalculate(case: Case) -> Recalculation {
 
   claim if succeeds { result.schedule.keeps_minimum(case) }
   claim if succeeds { result.schedule.charges_support(case) }
+  claim if succeeds {
+    result.months.last() is some(last)
+      and result.schedule.recovers_promptly(case, last.revised.closing.credit)
+  }
 
   months = comparison.compare(case)
   schedule = schedule_for(case, months[months.size - 1].revised.closing)

@@ -1,4 +1,3 @@
-import ./money { Amount }
 import ./samples { changed_to, date, flat_order }
 
 fn future_payments(case: Case) -> List<Amount> {

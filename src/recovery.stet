@@ -36,6 +36,23 @@ pub spec fn Schedule.accounts_for(self, credit: Amount) -> Bool {
   @deductions.sum(each => each.deducted.units) + @unrecovered.units == credit.units
 }
 
+// Each deduction is the even share, unless the credit runs out or the minimum holds it back.
+pub spec fn Schedule.takes_shares(self, credit: Amount, rules: Rules) -> Bool {
+  share = (credit.units + rules.months - 1) / rules.months
+  every at, each in @deductions {
+    held = if at == 0 { credit } else { @deductions[at - 1].credit_left }
+    room = each.support - rules.protected_minimum
+    each.deducted.units == min(share, min(held.units, room.units))
+      and each.credit_left == held - each.deducted
+  }
+}
+
+// This month has no deduction, although there's still credit to recover.
+pub spec fn Schedule.passes_over(self, month: YearMonth) -> Bool {
+  (every each in @deductions { each.month != month })
+    and (@unrecovered > 0 or any each in @deductions { each.month > month })
+}
+
 // Plans deductions in the months after `after`, up to and including `last`.
 pub fn plan<E>(
   credit: Amount,
@@ -50,10 +67,27 @@ pub fn plan<E>(
     every each in result.deductions { each.support == support_in(each.month) }
   }
 
+  claim if succeeds { result.takes_shares(credit, rules) }
+  claim if succeeds {
+    every each: YearMonth {
+      if after < each <= last and result.passes_over(each) {
+        support_in(each) returns due and due <= rules.protected_minimum
+      }
+    }
+  }
+
   even_share = credit.div(rules.months, :up)
   var deductions = List<Deduction>(), credit_left = credit, month = after
   while credit_left > 0 and month < last {
     invariant month >= (deductions.last()?.month else after)
+    invariant credit_left == (deductions.last()?.credit_left else credit)
+    invariant Schedule { deductions, unrecovered: credit_left }.takes_shares(credit, rules)
+    invariant every each in deductions { each.month <= month }
+    invariant every past: YearMonth {
+      if after < past <= month and every each in deductions { each.month != past } {
+        support_in(past) returns due and due <= rules.protected_minimum
+      }
+    }
 
     month = month.plus_months(1) else panic("the last month is still to come")
     support = support_in(month)
