@@ -3,7 +3,7 @@ must only panic explicitly
 
 import time { YearMonth }
 import ./allocation { Priority }
-import ./cases { Case }
+import ./cases { Case, Rules }
 import ./ledger { Balance, Receipt, run_month, Statement }
 import ./money { Amount, Money }
 import ./orders { support_for }
@@ -25,6 +25,16 @@ pub spec fn Row.is_sound(self, priority: Priority) -> Bool {
 pub spec fn Row.charges_support(self, case: Case) -> Bool {
   @original.support.units == case.old_support(@month)
     and @revised.support.units == case.revised_support(@month)
+}
+
+// Both accounts charge interest in full, but a waiver caps the revised one at the original.
+pub spec fn Row.charges_interest(self, rules: Rules) -> Bool {
+  rate = rules.yearly_interest_percent
+  full = @revised.full_interest(rate)
+  is_waived = rules.no_extra_interest_through is some(last) and @month <= last
+  @original.interest_charged.units == @original.full_interest(rate)
+    and @revised.interest_charged.units
+      == if is_waived { min(full, @original.interest_charged.units) } else { full }
 }
 
 // The account starts empty, and each month opens with the balance that the last one closed with.
@@ -82,7 +92,9 @@ pub fn compare(case: Case) -> List<Row> {
   }
 
   claim if succeeds {
-    every row in result { row.charges_support(case) }
+    every row in result {
+      row.charges_support(case) and row.charges_interest(case.rules)
+    }
   }
 
   claim if succeeds { is_chained(result) and is_dated(result) }
@@ -106,6 +118,7 @@ pub fn compare(case: Case) -> List<Row> {
 
     invariant every row in rows { row.is_sound(rules.priority) }
     invariant every row in rows { row.charges_support(case) }
+    invariant every row in rows { row.charges_interest(rules) }
     invariant is_chained(rows) and is_dated(rows)
     invariant if rows.last() is some(last) { last.month.months_until(month) == 1 }
     invariant every receipt in receipts[applied..] { receipt.date.year_month() >= month }

@@ -39,6 +39,7 @@ pub spec fn Statement.is_sound(self, priority: Priority) -> Bool {
   @applies_in_full(priority)
     and @tracks_debts()
     and @is_balanced()
+    and @carries_over()
     and (@opening.credit == 0 or @interest_charged == 0)
 }
 
@@ -80,8 +81,35 @@ spec fn Statement.is_balanced(self) -> Bool {
       - @applications.sum(each => each.receipt.amount.units)
 }
 
+// The arrears of earlier months, in cents, that this month's receipts left unpaid.
+spec fn Statement.old_arrears_left(self) -> Int {
+  @opening.arrears.units - @applications.sum(each => each.split.paid.arrears.units)
+}
+
+// Credit covers what it can of the unpaid support, and the rest becomes arrears. Interest is kept
+// apart from them, so it never bears interest itself.
+spec fn Statement.carries_over(self) -> Bool {
+  unpaid = @support.units - @applications.sum(each => each.split.paid.current.units)
+  interest_paid = @applications.sum(each => each.split.paid.interest.units)
+  held = @opening.credit.units + @applications.sum(each => each.split.surplus.units)
+  @credit_used.units == min(held, unpaid)
+    and @closing.arrears.units == @old_arrears_left() + unpaid - @credit_used.units
+    and @closing.interest.units == @opening.interest.units - interest_paid + @interest_charged.units
+    and @closing.credit.units == held - @credit_used.units
+}
+
+// A month's interest on this many cents. A half rounds up.
+spec fn interest_on(cents: Int, rate: Rate) -> Int { (cents * rate.units + 600_000) / 1_200_000 }
+
+// The month's interest in cents, before any waiver.
+pub spec fn Statement.full_interest(self, rate: Rate) -> Int {
+  interest_on(@old_arrears_left(), rate)
+}
+
 // A twelfth of the yearly rate, to the nearest cent.
 fn monthly_interest(arrears: Amount, rate: Rate) -> Amount {
+  claim if succeeds { result.units == interest_on(arrears.units, rate) }
+
   units_in_whole = 100 * 1000  // A Rate counts thousandths of a percent.
   cents = arrears.units.mul_div(rate.units, 12 * units_in_whole, :half_up)
     else fail money.TooLarge {}
@@ -103,12 +131,25 @@ pub fn run_month(
   claim if succeeds { result.receipts() == receipts }
   claim if succeeds { result.is_sound(priority) }
   claim if succeeds and max_interest is some(limit) { result.interest_charged <= limit }
+  claim if succeeds {
+    full = result.full_interest(rate)
+    result.interest_charged.units == min(full, max_interest?.units else full)
+  }
 
   var owed = Debts { current: support, arrears: opening.arrears, interest: opening.interest }
   var credit = opening.credit, applications = List<Application>()
   for at, receipt in receipts {
     invariant applications.map(each => each.receipt) == receipts[..at]
     invariant is_left_after(owed, applications, opening, support)
+
+    invariant owed.current.units
+      == support.units - applications.sum(each => each.split.paid.current.units)
+    invariant owed.arrears.units
+      == opening.arrears.units - applications.sum(each => each.split.paid.arrears.units)
+    invariant owed.interest.units
+      == opening.interest.units - applications.sum(each => each.split.paid.interest.units)
+    invariant credit.units
+      == opening.credit.units + applications.sum(each => each.split.surplus.units)
 
     // Each receipt lowers the net debt by exactly its amount.
     invariant (owed.current + owed.arrears + owed.interest - credit).units

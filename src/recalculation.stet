@@ -133,6 +133,11 @@ pub fn recalculate(case: Case) -> Recalculation {
     every row in result.months { row.charges_support(case) }
   }
 
+  // Interest is charged on unpaid arrears alone, with the rate and waiver that the rules give.
+  claim if succeeds {
+    every row in result.months { row.charges_interest(case.rules) }
+  }
+
   // Every payment is applied exactly once, in the order of priority, and the account balances.
   claim if succeeds {
     is_permutation(result.months.flat_map(row => row.revised.receipts()), case.receipts())
