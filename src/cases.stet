@@ -81,6 +81,7 @@ fn Entry.receipt(self, source: Source) -> Receipt {
 pub fn Case.receipts(self) -> List<Receipt> {
   claim result.map(each => (each.id, each.date, each.amount))
     == (@payments + @direct_expenses).map(each => (each.id, each.date, each.amount))
+  claim every at, each in result { (each.source == :payment) == (at < @payments.size) }
 
   @payments.map(entry => entry.receipt(:payment))
     + @direct_expenses.map(entry => entry.receipt(:direct_expense))

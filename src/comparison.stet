@@ -74,6 +74,13 @@ pub spec fn is_dated(rows: [Row]) -> Bool {
   }
 }
 
+// The receipts are applied by date. Those of one day keep the order that `supplied` has.
+pub spec fn is_in_sequence(rows: [Row], supplied: [Receipt]) -> Bool {
+  applied = rows.flat_map(row => row.revised.receipts())
+  keeps_ties(applied, supplied, (a, b) => a.date < b.date)
+    and every at in 1..applied.size { applied[at - 1].date <= applied[at].date }
+}
+
 // Returns a row for each month, up to and including `case.through`.
 pub fn compare(case: Case) -> List<Row> {
   claim if succeeds { result.last() is some(last) and last.month == case.through }
@@ -98,6 +105,7 @@ pub fn compare(case: Case) -> List<Row> {
   }
 
   claim if succeeds { is_chained(result) and is_dated(result) }
+  claim if succeeds { is_in_sequence(result, case.receipts()) }
 
   case.validate()
   rules = case.rules

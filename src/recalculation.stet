@@ -151,6 +151,9 @@ pub fn recalculate(case: Case) -> Recalculation {
     comparison.is_chained(result.months) and comparison.is_dated(result.months)
   }
 
+  // Payments are applied by date. On one day they come before expenses, and each as it's listed.
+  claim if succeeds { comparison.is_in_sequence(result.months, case.receipts()) }
+
   // The schedule deals with exactly the final balance, and never goes below the protected minimum.
   claim if succeeds {
     result.months.last() is some(last) and result.schedule.settles(last.revised.closing)
