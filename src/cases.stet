@@ -201,6 +201,18 @@ pub proof fn earlier_support_stands(case: Case, month: YearMonth) {
   }
 }
 
+// Nothing is due before the first order takes effect.
+pub proof fn support_starts(case: Case, month: YearMonth) {
+  require month < case.effective_date().year_month()
+  require every order in case.old_orders { month < order.from.year_month() }
+  claim case.old_support(month) == 0 and case.revised_support(month) == 0
+
+  earlier_support_stands(case, month)
+  prove every day: Date {
+    day.year_month() != month or cents_on(case.old_orders, case.children, day) == 0
+  }
+}
+
 // Nothing is due once every child's support has ended.
 pub proof fn support_ends(case: Case, month: YearMonth) {
   require every child in case.children { child.support_ends.year_month() < month }

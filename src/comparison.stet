@@ -49,14 +49,34 @@ pub spec fn is_chained(rows: [Row]) -> Bool {
   }
 }
 
+// No support is due before this month, in either account.
+pub spec fn is_early_enough(first: YearMonth, case: Case) -> Bool {
+  every month: YearMonth {
+    if month < first {
+      case.old_support(month) == 0 and case.revised_support(month) == 0
+    }
+  }
+}
+
 // The account starts with the first order or receipt.
 fn first_month(case: Case, receipts: [Receipt]) -> YearMonth {
   claim result <= case.through
   claim every receipt in receipts { result <= receipt.date.year_month() }
+  claim is_early_enough(result, case)
 
   var first = min(case.through, case.effective_date().year_month())
   for order in case.old_orders { first = min(first, order.from.year_month()) }
   for receipt in receipts { first = min(first, receipt.date.year_month()) }
+  prove first <= case.effective_date().year_month()
+  prove every order in case.old_orders { first <= order.from.year_month() }
+  prove every month: YearMonth {
+    if month < first {
+      case.old_support(month) == 0 and case.revised_support(month) == 0
+    }
+  } by {
+    cases.support_starts(case, month)
+  }
+
   first
 }
 
@@ -84,6 +104,10 @@ pub spec fn is_in_sequence(rows: [Row], supplied: [Receipt]) -> Bool {
 // Returns a row for each month, up to and including `case.through`.
 pub fn compare(case: Case) -> List<Row> {
   claim if succeeds { result.last() is some(last) and last.month == case.through }
+  claim if succeeds {
+    result.first() is some(first) and is_early_enough(first.month, case)
+  }
+
   claim if succeeds {
     every row in result {
       if row.month < case.effective_date().year_month() { row.revised == row.original }
@@ -118,6 +142,7 @@ pub fn compare(case: Case) -> List<Row> {
   var original_balance = Balance {}, revised_balance = Balance {}
   loop {
     invariant month <= case.through and 0 <= applied <= receipts.size
+    invariant is_early_enough(rows.first()?.month else month, case)
     invariant if month <= effective_month { revised_balance == original_balance }
     invariant rows.flat_map(row => row.revised.receipts()) == receipts[..applied]
     invariant every row in rows {

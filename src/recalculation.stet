@@ -128,6 +128,15 @@ pub fn recalculate(case: Case) -> Recalculation {
     }
   }
 
+  // The statement leaves out no month with support, up to the last that was asked for.
+  claim if succeeds {
+    result.months.first() is some(first) and comparison.is_early_enough(first.month, case)
+  }
+
+  claim if succeeds {
+    result.months.last() is some(last) and last.month == case.through
+  }
+
   // Each day is charged under the old orders, until the change reaches it in the revised account.
   claim if succeeds {
     every row in result.months { row.charges_support(case) }
