@@ -2,7 +2,7 @@
 must only panic explicitly
 
 import time { YearMonth }
-import ./allocation { Priority }
+import ./allocation { Debt, Priority }
 import ./calendar { Months }
 import ./ledger { Balance, Rate, Receipt, run_month }
 import ./money { Amount, Money }
@@ -40,6 +40,77 @@ spec fn keeps_to(installments: [Installment], future: [FutureMonth]) -> Bool {
   }
 }
 
+// A debt in cents, which has no upper limit.
+pub spec data Owing { arrears: Int, interest: Int }
+
+pub spec fn owing_in(balance: Balance) -> Owing {
+  Owing { arrears: balance.arrears.units, interest: balance.interest.units }
+}
+
+// What's owed after a month in which its support and `extra` are paid. A payment that falls short
+// leaves unpaid the debts that come last.
+spec fn Owing.after_month(self, support: Int, extra: Int, priority: Priority, rate: Rate) -> Owing {
+  short = max(@arrears + @interest - extra, 0)
+  current_left = @unpaid(:current, short, support, priority)
+  arrears_left = @unpaid(:arrears, short, support, priority)
+  Owing {
+    arrears: arrears_left + current_left,
+    interest: @unpaid(:interest, short, support, priority) + ledger.interest_on(arrears_left, rate),
+  }
+}
+
+// The part of a shortfall that falls on this debt.
+spec fn Owing.unpaid(self, debt: Debt, short: Int, support: Int, priority: Priority) -> Int {
+  behind = if debt == priority[2] {
+    0
+  } else if debt == priority[1] {
+    @part(priority[2], support)
+  } else {
+    @part(priority[1], support) + @part(priority[2], support)
+  }
+
+  min(max(short - behind, 0), @part(debt, support))
+}
+
+spec fn Owing.part(self, debt: Debt, support: Int) -> Int {
+  match debt {
+    :current => support
+    :arrears => @arrears
+    :interest => @interest
+  }
+}
+
+pub spec fn Schedule.first_extra(self) -> Amount { @installments.first()?.extra else 0 }
+
+// Each month pays the installment, or what's owed if that's less. Its interest and its closing
+// balance are those that the rules give, and what remains is the last month's balance.
+pub spec fn Schedule.pays(
+  self,
+  installment: Amount,
+  debt: Balance,
+  priority: Priority,
+  rate: Rate,
+) -> Bool {
+  @remaining == (@installments.last()?.closing else debt) and every at, each in @installments {
+    opening = if at == 0 { debt } else { @installments[at - 1].closing }
+    each.follows(opening, installment, priority, rate)
+  }
+}
+
+spec fn Installment.follows(
+  self,
+  opening: Balance,
+  installment: Amount,
+  priority: Priority,
+  rate: Rate,
+) -> Bool {
+  opening.net() > 0
+    and @extra == min(installment, opening.net())
+    and @closing.net() == opening.net() - @extra + @interest_charged
+    and owing_in(@closing)
+      == owing_in(opening).after_month(@support.units, installment.units, priority, rate)
+}
+
 // Pays `installment` on top of each month's support until the debt is gone. The payments go through
 // the same ledger as past ones, so a later statement will agree with the schedule.
 fn pay_off(
@@ -51,6 +122,11 @@ fn pay_off(
 ) -> Schedule {
   claim if succeeds { keeps_to(result.installments, future) }
   claim if succeeds and debt.credit == 0 { result.accounts_for(debt) }
+  claim if succeeds and debt.credit == 0 { result.pays(installment, debt, priority, rate) }
+  claim if succeeds {
+    result.installments.size == future.size or result.remaining.net() <= 0
+  }
+
   claim if succeeds and debt.credit == 0 and installment >= debt.net() and future.size > 0 {
     result.remaining == Balance {}
   }
@@ -59,6 +135,11 @@ fn pay_off(
   for at, FutureMonth { month, support } in future {
     invariant installments.size == at and keeps_to(installments, future)
     invariant at > 0 or balance == debt
+    invariant if debt.credit == 0 {
+      balance.credit == 0
+        and Schedule { installments, remaining: balance }.pays(installment, debt, priority, rate)
+    }
+
     invariant if debt.credit == 0 and installment >= debt.net() and at > 0 { balance == Balance {} }
 
     owed = money.add(balance.arrears, balance.interest)
@@ -74,6 +155,12 @@ fn pay_off(
     }
 
     statement = run_month(balance, support, [payment], priority, rate)
+    prove statement.applications.size == 1
+    prove if balance.credit == 0 {
+      owing_in(statement.closing)
+        == owing_in(balance).after_month(support.units, installment.units, priority, rate)
+    }
+
     balance = statement.closing
     installments.push(Installment {
       month,
@@ -99,6 +186,14 @@ pub fn plan(
   require debt.credit == 0
   claim if succeeds { keeps_to(result.installments, future) }
   claim if succeeds { result.accounts_for(debt) }
+  claim if succeeds {
+    result.pays(installment else result.first_extra(), debt, priority, rate)
+  }
+
+  claim if succeeds {
+    result.installments.size == future.size or result.remaining == Balance {}
+  }
+
   claim if succeeds and installment is none and future.size > 0 { result.remaining == Balance {} }
 
   if installment is some(fixed) { return pay_off(debt, fixed, future, priority, rate) }
@@ -107,6 +202,8 @@ pub fn plan(
   var too_little: Amount = 0, enough = money.add(debt.arrears, debt.interest)
   var best = pay_off(debt, enough, future, priority, rate)
   while enough - too_little > 0.01 {
+    invariant enough <= debt.net() and best.pays(enough, debt, priority, rate)
+
     middle: Amount = Money.units((too_little.units + enough.units) / 2)
     schedule = pay_off(debt, middle, future, priority, rate)
     if schedule.remaining == Balance {} {

@@ -99,7 +99,9 @@ spec fn Statement.carries_over(self) -> Bool {
 }
 
 // A month's interest on this many cents. A half rounds up.
-spec fn interest_on(cents: Int, rate: Rate) -> Int { (cents * rate.units + 600_000) / 1_200_000 }
+pub spec fn interest_on(cents: Int, rate: Rate) -> Int {
+  (cents * rate.units + 600_000) / 1_200_000
+}
 
 // The month's interest in cents, before any waiver.
 pub spec fn Statement.full_interest(self, rate: Rate) -> Int {

@@ -66,6 +66,18 @@ spec fn Schedule.recovers_promptly(self, case: Case, credit: Amount) -> Bool {
   }
 }
 
+// The installment is the same each month, and is the fixed one if there is one. It stops early only
+// when the debt is gone. One that's worked out clears the debt, unless the calendar has ended.
+spec fn Schedule.catches_up(self, case: Case, debt: Balance) -> Bool {
+  :catch_up(plan) = self else return true
+  rules = case.rules
+  fixed = rules.catch_up.installment
+  months = min(rules.catch_up.months, calendar.months_left(case.through))
+  plan.pays(fixed else plan.first_extra(), debt, rules.priority, rules.yearly_interest_percent)
+    and (plan.remaining == Balance {} or plan.installments.size == months)
+    and (plan.remaining == Balance {} or fixed is not none or months == 0)
+}
+
 fn last_supported_month(case: Case) -> YearMonth {
   claim every month: YearMonth { month <= result or case.revised_support(month) == 0 }
 
@@ -84,6 +96,7 @@ fn schedule_for(case: Case, balance: Balance) -> Schedule {
   claim if succeeds { result.settles(balance) and result.keeps_minimum(case) }
   claim if succeeds { result.charges_support(case) }
   claim if succeeds { result.recovers_promptly(case, balance.credit) }
+  claim if succeeds { result.catches_up(case, balance) }
 
   rules = case.rules
   revised_orders = case.revised_orders()
@@ -173,6 +186,10 @@ pub fn recalculate(case: Case) -> Recalculation {
   claim if succeeds {
     result.months.last() is some(last)
       and result.schedule.recovers_promptly(case, last.revised.closing.credit)
+  }
+
+  claim if succeeds {
+    result.months.last() is some(last) and result.schedule.catches_up(case, last.revised.closing)
   }
 
   months = comparison.compare(case)
