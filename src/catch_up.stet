@@ -1,6 +1,8 @@
 // Plans how to pay off arrears and interest, on top of future support.
 must only panic explicitly
 
+part proofs/catch_up
+
 import time { YearMonth }
 import ./allocation { Debt, Priority }
 import ./calendar { Months }
@@ -58,6 +60,32 @@ spec fn Owing.after_month(self, support: Int, extra: Int, priority: Priority, ra
     interest: @unpaid(:interest, short, support, priority) + ledger.interest_on(arrears_left, rate),
   }
 }
+
+// What's owed after a month for each of these amounts of support.
+spec fn Owing.after_months(
+  self,
+  supports: [Int],
+  extra: Int,
+  priority: Priority,
+  rate: Rate,
+) -> Owing {
+  last = supports.last() else return self
+  @after_months(supports[..supports.size - 1], extra, priority, rate)
+    .after_month(last, extra, priority, rate)
+}
+
+// Paying `extra` on top of each month's support leaves nothing owed.
+pub spec fn clears(
+  extra: Int,
+  debt: Balance,
+  supports: [Int],
+  priority: Priority,
+  rate: Rate,
+) -> Bool {
+  owing_in(debt).after_months(supports, extra, priority, rate) == Owing { arrears: 0, interest: 0 }
+}
+
+spec fn supports_in(future: [FutureMonth]) -> [Int] { future.map(each => each.support.units) }
 
 // The part of a shortfall that falls on this debt.
 spec fn Owing.unpaid(self, debt: Debt, short: Int, support: Int, priority: Priority) -> Int {
@@ -127,6 +155,11 @@ fn pay_off(
     result.installments.size == future.size or result.remaining.net() <= 0
   }
 
+  claim if succeeds and debt.credit == 0 {
+    (result.remaining == Balance {})
+      == clears(installment.units, debt, supports_in(future), priority, rate)
+  }
+
   claim if succeeds and debt.credit == 0 and installment >= debt.net() and future.size > 0 {
     result.remaining == Balance {}
   }
@@ -142,7 +175,13 @@ fn pay_off(
 
     invariant if debt.credit == 0 and installment >= debt.net() and at > 0 { balance == Balance {} }
 
+    invariant if debt.credit == 0 {
+      owing_in(balance)
+        == owing_in(debt).after_months(supports_in(future)[..at], installment.units, priority, rate)
+    }
+
     owed = money.add(balance.arrears, balance.interest)
+    proof stays_cleared(debt, installment.units, supports_in(future), at, priority, rate)
     if owed == 0 { break }
 
     extra = min(installment, owed)
@@ -195,14 +234,21 @@ pub fn plan(
   }
 
   claim if succeeds and installment is none and future.size > 0 { result.remaining == Balance {} }
+  claim if succeeds and installment is none {
+    every less in 0..result.first_extra().units {
+      not clears(less, debt, supports_in(future), priority, rate)
+    }
+  }
 
   if installment is some(fixed) { return pay_off(debt, fixed, future, priority, rate) }
 
   // Paying more never leaves more owing, so a binary search finds the smallest.
   var too_little: Amount = 0, enough = money.add(debt.arrears, debt.interest)
   var best = pay_off(debt, enough, future, priority, rate)
+  proof support_alone_never_clears(owing_in(debt), supports_in(future), priority, rate)
   while enough - too_little > 0.01 {
     invariant enough <= debt.net() and best.pays(enough, debt, priority, rate)
+    invariant enough == 0 or not clears(too_little.units, debt, supports_in(future), priority, rate)
 
     middle: Amount = Money.units((too_little.units + enough.units) / 2)
     schedule = pay_off(debt, middle, future, priority, rate)
@@ -212,6 +258,12 @@ pub fn plan(
     } else {
       too_little = middle
     }
+  }
+
+  prove every less in 0..=too_little.units {
+    enough == 0 or not clears(less, debt, supports_in(future), priority, rate)
+  } by {
+    more_leaves_less(owing_in(debt), less, too_little.units, supports_in(future), priority, rate)
   }
 
   best

@@ -78,6 +78,23 @@ spec fn Schedule.catches_up(self, case: Case, debt: Balance) -> Bool {
     and (plan.remaining == Balance {} or fixed is not none or months == 0)
 }
 
+// An installment that's worked out is the smallest that clears the debt in time.
+spec fn Schedule.asks_least(self, case: Case, debt: Balance) -> Bool {
+  :catch_up(plan) = self else return true
+  rules = case.rules
+  supports = catch_up_supports(case)
+  rules.catch_up.installment is not none or every less in 0..plan.first_extra().units {
+    not catch_up.clears(less, debt, supports, rules.priority, rules.yearly_interest_percent)
+  }
+}
+
+// The support in each month that catching up may take.
+spec fn catch_up_supports(case: Case) -> [Int] {
+  months = min(case.rules.catch_up.months, calendar.months_left(case.through))
+  range_list(1, months + 1)
+    .map(n => case.revised_support(case.through.plus_months(n) else case.through))
+}
+
 fn last_supported_month(case: Case) -> YearMonth {
   claim every month: YearMonth { month <= result or case.revised_support(month) == 0 }
 
@@ -96,7 +113,9 @@ fn schedule_for(case: Case, balance: Balance) -> Schedule {
   claim if succeeds { result.settles(balance) and result.keeps_minimum(case) }
   claim if succeeds { result.charges_support(case) }
   claim if succeeds { result.recovers_promptly(case, balance.credit) }
-  claim if succeeds { result.catches_up(case, balance) }
+  claim if succeeds {
+    result.catches_up(case, balance) and result.asks_least(case, balance)
+  }
 
   rules = case.rules
   revised_orders = case.revised_orders()
@@ -118,6 +137,7 @@ fn schedule_for(case: Case, balance: Balance) -> Schedule {
     support: support_for(month, revised_orders, case.children, rules.proration),
   })
 
+  prove future.map(each => each.support.units) == catch_up_supports(case)
   :catch_up(
     catch_up.plan(
       balance, rules.catch_up.installment, future, rules.priority, rules.yearly_interest_percent,
@@ -190,6 +210,10 @@ pub fn recalculate(case: Case) -> Recalculation {
 
   claim if succeeds {
     result.months.last() is some(last) and result.schedule.catches_up(case, last.revised.closing)
+  }
+
+  claim if succeeds {
+    result.months.last() is some(last) and result.schedule.asks_least(case, last.revised.closing)
   }
 
   months = comparison.compare(case)
