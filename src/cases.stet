@@ -87,8 +87,45 @@ pub fn Case.receipts(self) -> List<Receipt> {
     + @direct_expenses.map(entry => entry.receipt(:direct_expense))
 }
 
+// The facts aren't ambiguous, and don't contradict each other.
+pub spec fn Case.is_consistent(self) -> Bool {
+  names = @children.map(child => child.name)
+  @children.size > 0
+    and (@rules.no_extra_interest_through else @through) <= @through
+    and children_are_consistent(@children)
+    and orders_are_consistent(@old_orders, names)
+    and orders_are_consistent(@new_orders, names)
+    and receipts_are_consistent(@receipts(), @through)
+}
+
+spec fn children_are_consistent(children: [Child]) -> Bool {
+  every at, child in children {
+    (child.support_starts else child.support_ends) <= child.support_ends
+      and every earlier in 0..at { children[earlier].name != child.name }
+  }
+}
+
+spec fn orders_are_consistent(history: [Order], names: [Text]) -> Bool {
+  every at, order in history {
+    names_only(order, names) and every earlier in 0..at { history[earlier].from != order.from }
+  }
+}
+
+spec fn names_only(order: Order, names: [Text]) -> Bool {
+  :per_child(amounts) = order.monthly else return true
+  every name, _ in amounts { names.has(name) }
+}
+
+spec fn receipts_are_consistent(receipts: [Receipt], through: YearMonth) -> Bool {
+  every at, receipt in receipts {
+    receipt.date.year_month() <= through
+      and every earlier in 0..at { receipts[earlier].id != receipt.id }
+  }
+}
+
 // Fails if the facts are ambiguous or contradict each other.
 pub fn Case.validate(self) {
+  claim succeeds == @is_consistent()
   claim if succeeds {
     every receipt in @receipts() { receipt.date.year_month() <= @through }
   }
@@ -101,7 +138,10 @@ pub fn Case.validate(self) {
   }
 
   var names = Set<Text>()
-  for child in @children {
+  for at, child in @children {
+    invariant names.keys() == @children[..at].map(each => each.name)
+    invariant children_are_consistent(@children[..at])
+
     if names.has(child.name) { fail Problem.repeated_child(child.name) }
     names.add(child.name)
     if child.support_starts is some(start) and start > child.support_ends {
@@ -113,7 +153,10 @@ pub fn Case.validate(self) {
   validate_orders(@new_orders, names)
 
   var ids = Set<Text>()
-  for receipt in @receipts() {
+  for at, receipt in @receipts() {
+    invariant ids.keys() == @receipts()[..at].map(each => each.id)
+    invariant receipts_are_consistent(@receipts()[..at], @through)
+
     if ids.has(receipt.id) { fail Problem.repeated_id(receipt.id) }
     ids.add(receipt.id)
     if receipt.date.year_month() > @through { fail Problem.after_statement(receipt.id) }
@@ -121,8 +164,13 @@ pub fn Case.validate(self) {
 }
 
 fn validate_orders(history: [Order], names: Set<Text>) {
+  claim succeeds == orders_are_consistent(history, names.keys())
+
   var dates = Set<Date>()
-  for order in history {
+  for at, order in history {
+    invariant dates.keys() == history[..at].map(each => each.from)
+    invariant orders_are_consistent(history[..at], names.keys())
+
     if dates.has(order.from) { fail Problem.orders_on_same_date(order.from) }
     dates.add(order.from)
     if order.monthly is :per_child(amounts) {

@@ -103,6 +103,7 @@ pub spec fn is_in_sequence(rows: [Row], supplied: [Receipt]) -> Bool {
 
 // Returns a row for each month, up to and including `case.through`.
 pub fn compare(case: Case) -> List<Row> {
+  claim (fails cases.Problem) == not case.is_consistent()
   claim if succeeds { result.last() is some(last) and last.month == case.through }
   claim if succeeds {
     result.first() is some(first) and is_early_enough(first.month, case)

@@ -147,6 +147,9 @@ fn schedule_for(case: Case, balance: Balance) -> Schedule {
 
 // Fails with a `cases.Problem`, an `orders.MissingAmount` or `money.TooLarge`.
 pub fn recalculate(case: Case) -> Recalculation {
+  // A case's facts are objected to exactly when they're ambiguous or contradictory.
+  claim (fails cases.Problem) == not case.is_consistent()
+
   // The change takes effect on the first day that both the new orders and the local rules allow.
   claim if succeeds { result.requested_date == case.requested_date() }
   claim if succeeds { result.effective_date == case.effective_date() }
