@@ -1,120 +1,12 @@
 // Tries generated cases against a slow, plain model that works in cents, a day at a time. The model
 // shares only the input types with the library.
 import time { Date, YearMonth }
-import ./allocation { Priority }
-import ./cases { Case, Entry, Rules }
-import ./catch_up
-import ./ledger { Balance, Rate, Statement }
+import ./cases { Case, Entry }
+import ./ledger { Balance, Statement }
 import ./money { Amount, Money }
-import ./orders { Child, Order, Proration, Terms }
+import ./orders { Order }
 import ./recalculation { recalculate }
-import ./recovery
-import ./samples { date, month }
-
-// Dates fall in 2024, and so meet each other and a leap day.
-type Day = Int where 0 <= it <= 365
-type Cents = Int where 0 <= it <= 90_000
-type Few = Int where 0 <= it <= 11
-type Kind = per_child | by_count | undivided
-
-data OrderSketch { from: Day, kind: Kind, first: Cents, second: Cents }
-
-data Sketch {
-  ana_months: Few,
-  ben_starts: Day?,
-  ben_extra_days: Day,
-  old_orders: List<OrderSketch>,
-  new_order: OrderSketch,
-  later_order: OrderSketch?,
-  filed: Day,
-  months_back: Few?,
-  receipts: List<(Day, Cents, Bool)>,
-  monthly_payment: Cents,
-  proration: Proration,
-  priority: Few,
-  percent: Few,
-  waiver: Few?,
-  plan_months: Few,
-  minimum: Cents,
-}
-
-const priorities: List<Priority> = [
-  [:current, :arrears, :interest],
-  [:current, :interest, :arrears],
-  [:arrears, :current, :interest],
-  [:arrears, :interest, :current],
-  [:interest, :current, :arrears],
-  [:interest, :arrears, :current],
-]
-
-fn day(offset: Int) -> Date {
-  date("2024-01-01").plus_days(offset) else panic("that's a date")
-}
-
-fn to_orders(sketches: [OrderSketch]) -> List<Order> {
-  var history = List<Order>()
-  for sketch in sketches {
-    if history.any(order => order.from == day(sketch.from)) { continue }
-    first: Amount = Money.units(sketch.first)
-    second: Amount = Money.units(sketch.second)
-    monthly: Terms = match sketch.kind {
-      :per_child => :per_child(Map.of_pairs([("Ana", first), ("Ben", second)]))
-      :by_count => :by_count([first, second])
-      :undivided => :undivided(first)
-    }
-
-    history.push(Order { from: day(sketch.from), monthly })
-  }
-
-  history
-}
-
-fn Sketch.to_case(self) -> Case {
-  var payments = List.filled_by(12, i => Entry {
-    id: "m{i}",
-    date: day(i * 31),
-    amount: Money.units(@monthly_payment),
-  })
-
-  var direct_expenses = List<Entry>()
-  for at, (offset, cents, is_expense) in @receipts {
-    entry = Entry { id: "r{at}", date: day(offset), amount: Money.units(cents) }
-    if is_expense { direct_expenses.push(entry) } else { payments.push(entry) }
-  }
-
-  Case {
-    children: [
-      Child { name: "Ana", support_ends: day(@ana_months * 61) },
-      Child {
-        name: "Ben",
-        support_starts: @ben_starts.map(offset => day(offset)),
-        support_ends: day(365 + @ben_extra_days),
-      },
-    ],
-    old_orders: to_orders(@old_orders),
-    new_orders: to_orders([@new_order, @later_order else @new_order]),
-    filed: day(@filed),
-    payments,
-    direct_expenses,
-    through: month("2024-12"),
-    rules: Rules {
-      backdating: if @months_back is some(months) {
-        :months_before_filing(months)
-      } else {
-        :unlimited
-      },
-      proration: @proration,
-      priority: priorities[@priority % 6],
-      yearly_interest_percent: Rate(@percent * 2),
-      no_extra_interest_through: @waiver.map(index => YearMonth { year: 2024, month: index + 1 }),
-      catch_up: catch_up.Rules { months: @plan_months + 1 },
-      recovery: recovery.Rules {
-        months: @plan_months + 1,
-        protected_minimum: Money.units(@minimum),
-      },
-    },
-  }
-}
+import ./sketches { Sketch }
 
 // A new order governs a day once it has begun, unless the day is too long before the filing.
 fn model_orders(case: Case, today: Date, is_revised: Bool) -> List<Order> {
@@ -135,7 +27,7 @@ fn model_rate(case: Case, today: Date, is_revised: Bool) -> Int {
     case.children.filter(child => (child.support_starts else today) <= today <= child.support_ends)
   if children.is_empty() { return 0 }
   match order.monthly {
-    :per_child(amounts) => children.sum(child => amounts[child.name].units)
+    :per_child(amounts) => children.sum(child => amounts.get(child.name)?.units else 0)
     :by_count(totals) => totals[children.size - 1].units
     :undivided(total) => total.units
   }
@@ -145,6 +37,19 @@ fn model_support(case: Case, period: YearMonth, is_revised: Bool) -> Int {
   days = period.first_day().through(period.last_day())
   if case.rules.proration == :whole_month { return model_rate(case, days[0], is_revised) }
   (2 * days.sum(today => model_rate(case, today, is_revised)) + days.size) / (2 * days.size)
+}
+
+// The statement runs from the first month with an order in force or a receipt.
+fn model_months(case: Case) -> List<YearMonth> {
+  entries = case.payments + case.direct_expenses
+  var first = case.through
+  for period in YearMonth { year: case.through.year - 2, month: 1 }.through(case.through) {
+    has_order = not model_orders(case, period.last_day(), true).is_empty()
+    has_receipt = entries.any(entry => entry.date.year_month() == period)
+    if has_order or has_receipt { first = min(first, period) }
+  }
+
+  first.through(case.through)
 }
 
 // `splits` has each receipt's id, and its parts for current, arrears, interest and credit.
@@ -212,37 +117,49 @@ fn figures_of(statement: Statement) -> Figures {
 test "both accounts match the model" (sketch: Sketch) {
   case = sketch.to_case()
   rows = recalculate(case).months
-  months = month("2024-01").through(month("2024-12"))
+  months = model_months(case)
   original = model_account(case, months, none)
   expect rows.map(row => row.month) == months
   expect rows.map(row => figures_of(row.original)) == original
   expect rows.map(row => figures_of(row.revised)) == model_account(case, months, original)
 }
 
+fn months_later(period: YearMonth, count: Int) -> YearMonth {
+  period.plus_months(count) else panic("that's a month")
+}
+
 test "a parent who follows the schedule ends where it says" (sketch: Sketch) {
   var case = sketch.to_case()
   var promised = Balance {}, to_pay = Map<YearMonth, Amount>()
+
+  // Every child's support has ended within six years.
+  var last = months_later(case.through, 72)
   match recalculate(case).schedule {
     :settled => {}
     :catch_up(plan) => {
       expect plan.installments.size <= case.rules.catch_up.months
       for each in plan.installments { to_pay[each.month] = each.to_pay }
+
+      // Only a fixed installment may leave a debt, which then goes on bearing interest.
+      if case.rules.catch_up.installment is not none and plan.remaining != Balance {} {
+        promised = plan.remaining
+        last = months_later(case.through, case.rules.catch_up.months)
+      }
     }
     :recovery(plan) => {
-      promised.credit = plan.unrecovered
+      promised = Balance { credit: plan.unrecovered }
       for each in plan.deductions { to_pay[each.month] = each.to_pay }
     }
   }
 
-  // Every schedule is over by the end of 2025.
-  case.through = month("2025-12")
-  for period in month("2025-01").through(case.through) {
+  for period in months_later(case.through, 1).through(last) {
     support = Money.units(model_support(case, period, true))
     amount = to_pay.get(period) else support
     expect amount >= min(support, case.rules.recovery.protected_minimum)
     case.payments.push(Entry { id: "{period}", date: period.first_day(), amount })
   }
 
+  case.through = last
   expect recalculate(case).months.last()?.revised.closing == promised
 }
 

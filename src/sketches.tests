@@ -1,0 +1,157 @@
+// Turns generated values into valid cases.
+import time { Date, YearMonth }
+import ./allocation { Priority }
+import ./cases { Case, Entry, Rules }
+import ./catch_up
+import ./ledger { Rate }
+import ./money { Amount, Money }
+import ./orders { Child, Order, Proration, Terms }
+import ./recovery
+import ./samples { date }
+
+// A case's dates are counted in days from January 1 of its first year. They span three years, and a
+// statement at most two, so an order or a child's support may start after it.
+type Day = Int where 0 <= it <= 1095
+type MonthIndex = Int where 0 <= it <= 23
+type Cents = Int where 0 <= it <= 90_000
+type Few = Int where 0 <= it <= 11
+type Thousandths = Int where 0 <= it <= 30_000
+type Kind = per_child | by_count | undivided
+
+// Between them, these meet an ordinary leap year and both kinds of century.
+table Start | year: Int {
+  ordinary  | 2023
+  leap      | 2024
+  long_leap | 1999
+  no_leap   | 2099
+}
+
+data ChildSketch { starts: Day?, days: Day }
+
+// A `per_child` order leaves out each child whose flag is set.
+data OrderSketch { from: Day, kind: Kind, amounts: [Cents; 3], left_out: [Bool; 3] }
+
+pub data Sketch {
+  start: Start,
+  last_month: MonthIndex,
+  eldest: ChildSketch,
+  younger: [ChildSketch?; 2],
+  old_orders: List<OrderSketch>,
+  new_order: OrderSketch,
+  other_new_orders: [OrderSketch?; 2],
+  filed: Day,
+  months_back: MonthIndex?,
+  receipts: List<(Day, Cents, Bool)>,
+  monthly_payment: (MonthIndex, Cents)?,  // Its first month, and its amount.
+  proration: Proration,
+  priority: Few,
+  rate: Thousandths,
+  waiver: MonthIndex?,
+  catch_up_months: Few,
+  installment: Cents?,
+  recovery_months: Few,
+  minimum: Cents,
+}
+
+const names: List<Text> = ["Ana", "Ben", "Cy"]
+
+const priorities: List<Priority> = [
+  [:current, :arrears, :interest],
+  [:current, :interest, :arrears],
+  [:arrears, :current, :interest],
+  [:arrears, :interest, :current],
+  [:interest, :current, :arrears],
+  [:interest, :arrears, :current],
+]
+
+fn cents(count: Int) -> Amount { Money.units(count) }
+
+fn Sketch.day(self, offset: Int) -> Date {
+  date("{@start.year}-01-01").plus_days(offset) else panic("that's a date")
+}
+
+fn Sketch.month_at(self, index: Int) -> YearMonth {
+  @day(0).year_month().plus_months(index) else panic("that's a month")
+}
+
+fn Sketch.to_children(self) -> List<Child> {
+  sketches = [@eldest] + @younger.filter_map(each => each)
+  List.filled_by(sketches.size, at => Child {
+    name: names[at],
+    support_starts: sketches[at].starts.map(offset => @day(offset)),
+    support_ends: @day((sketches[at].starts else 0) + sketches[at].days),
+  })
+}
+
+fn Sketch.to_orders(self, sketches: [OrderSketch]) -> List<Order> {
+  var history = List<Order>()
+  for sketch in sketches {
+    from = @day(sketch.from)
+    if history.any(order => order.from == from) { continue }
+
+    var shares = Map<Text, Amount>()
+    for at, child in @to_children() {
+      if not sketch.left_out[at] { shares[child.name] = cents(sketch.amounts[at]) }
+    }
+
+    monthly: Terms = match sketch.kind {
+      :per_child => :per_child(shares)
+      :by_count => :by_count(sketch.amounts.map(each => cents(each)))
+      :undivided => :undivided(cents(sketch.amounts[0]))
+    }
+
+    history.push(Order { from, monthly })
+  }
+
+  history
+}
+
+fn Sketch.to_rules(self) -> Rules {
+  Rules {
+    backdating: if @months_back is some(months) {
+      :months_before_filing(months)
+    } else {
+      :unlimited
+    },
+    proration: @proration,
+    priority: priorities[@priority % 6],
+    yearly_interest_percent: Rate.units(@rate),
+    no_extra_interest_through: @waiver.map(index => @month_at(index % (@last_month + 1))),
+    catch_up: catch_up.Rules {
+      months: @catch_up_months + 1,
+      installment: @installment.map(each => cents(each)),
+    },
+    recovery: recovery.Rules { months: @recovery_months + 1, protected_minimum: cents(@minimum) },
+  }
+}
+
+pub fn Sketch.to_case(self) -> Case {
+  var payments = List<Entry>(), direct_expenses = List<Entry>()
+  if @monthly_payment is some((first, amount)) {
+    for index in first..=@last_month {
+      payments.push(Entry {
+        id: "m{index}",
+        date: @month_at(index).first_day(),
+        amount: cents(amount),
+      })
+    }
+  }
+
+  through = @month_at(@last_month)
+  statement_days = @day(0).through(through.last_day()).size
+  for at, (offset, amount, is_expense) in @receipts {
+    entry = Entry { id: "r{at}", date: @day(offset % statement_days), amount: cents(amount) }
+    if is_expense { direct_expenses.push(entry) } else { payments.push(entry) }
+  }
+
+  Case {
+    children: @to_children(),
+    old_orders: @to_orders(@old_orders),
+    new_orders: @to_orders([@new_order] + @other_new_orders.filter_map(each => each)),
+    filed: @day(@filed),
+    payments,
+    direct_expenses,
+    through,
+    rules: @to_rules(),
+  }
+}
