@@ -31,5 +31,12 @@ expect_text out '"credit":745.25'
 expect_exit 2 "$PROGRAM" missing
 expect_text err 'no such file or folder'
 
+expect_exit 2 "$PROGRAM" --jsno
+expect_text err 'unknown option'
+
+# Output that's lost is reported, here because standard output is open only for reading.
+expect_exit 3 sh -c '"$0" "$1" 1< "$1"' "$PROGRAM" "$examples/decrease.json"
+expect_text err 'the output is incomplete'
+
 expect_exit 0 "$PROGRAM" --help
 expect_text out usage

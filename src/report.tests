@@ -1,0 +1,80 @@
+// The proofs end at the result, so these tests read its figures back from what's printed.
+import json
+import ./recalculation { recalculate }
+import ./samples { changed_to }
+import ./sketches { Sketch }
+
+// The words of each line that starts with this label, without the label.
+fn cells_after(label: Str, printed: Str) -> List<List<Text>> {
+  printed.lines().filter_map(line => {
+    rest = try line.strip_prefix("{label} ")
+    rest.words().map(word => word.replace(",", ""))
+  })
+}
+
+fn plain(amounts: [Money]) -> List<Text> { amounts.map(amount => "{amount}") }
+
+test "each month's figures are printed once, in their columns" (sketch: Sketch) {
+  result = recalculate(sketch.to_case())
+  printed = render(result)
+  for Row { month, original, revised } in result.months {
+    paid = Money.units(revised.applications.sum(each => each.receipt.amount.units))
+    before = original.closing.net()
+    after = revised.closing.net()
+    figures = plain([
+      paid,
+      original.support,
+      revised.support,
+      original.interest_charged,
+      revised.interest_charged,
+      before,
+      after,
+      after - before,
+    ])
+    expect cells_after("{month}", printed) == [figures]
+  }
+
+  match result.schedule {
+    :settled => expect printed.ends_with("There's nothing to catch up on or to recover.\n")
+    :catch_up(plan) => for each in plan.installments {
+      expect cells_after("{each.month}", printed) == [
+        plain([each.support, each.extra, each.to_pay, each.interest_charged, each.closing.net()]),
+      ]
+    }
+    :recovery(plan) => for each in plan.deductions {
+      expect cells_after("{each.month}", printed)
+        == [plain([each.support, each.deducted, each.to_pay, each.credit_left])]
+    }
+  }
+}
+
+test "each payment and expense is printed once, with where it went" (sketch: Sketch) {
+  result = recalculate(sketch.to_case())
+  printed = render(result)
+  for each in result.months.flat_map(row => row.revised.applications) {
+    receipt = each.receipt
+    paid = each.split.paid
+    kind = if receipt.source == :payment { "payment" } else { "expense" }
+    label: List<Text> = [kind, receipt.id]
+    figures = plain([receipt.amount, paid.current, paid.arrears, paid.interest, each.split.surplus])
+    expect cells_after("{receipt.date}", printed).filter(cells => cells[1] == receipt.id)
+      == [label + figures]
+  }
+}
+
+test "a result is read back from its JSON with nothing lost" (sketch: Sketch) {
+  result = recalculate(sketch.to_case())
+  expect json.decode_strict<Recalculation>(json.encode(result)) == result
+}
+
+test "a report says when nothing was received" {
+  var case = changed_to(500)
+  case.payments = []
+  expect render(recalculate(case)).contains("\nNothing was received.\n")
+}
+
+test "an id can't add a line of its own to the report" {
+  var case = changed_to(500)
+  case.payments[0].id = "p1\n2026-01-06  payment"
+  expect cells_after("2026-01-06", render(recalculate(case))).is_empty()
+}
