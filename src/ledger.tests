@@ -50,5 +50,6 @@ test "a balance that's too large to hold is refused" {
     current_first,
     0,
   ) fails money.TooLarge {}
+  expect monthly_interest(huge, 2_400) fails money.TooLarge {}
   expect monthly_interest(huge, 1_000_000) fails money.TooLarge {}
 }

@@ -4,7 +4,7 @@ import time { Date, YearMonth }
 import ./cases { Case, Entry }
 import ./ledger { Balance, Statement }
 import ./money { Amount, Money }
-import ./orders { Order }
+import ./orders { MissingAmount, Order }
 import ./recalculation { recalculate }
 import ./sketches { Sketch }
 
@@ -173,4 +173,22 @@ test "less support never leaves the paying parent owing more, nor more support l
     if never_raised { expect row.difference() <= 0 }
     if never_lowered { expect row.difference() >= 0 }
   }
+}
+
+test "an amount that an order doesn't list is never guessed" (sketch: Sketch) {
+  case = sketch.to_case()
+  var shortened = sketch.to_case()
+  for edit order in shortened.old_orders { drop_later_counts(edit order) }
+  for edit order in shortened.new_orders { drop_later_counts(edit order) }
+
+  result = recalculate(shortened) catch MissingAmount(missing) {
+    expect missing.children > 1
+    return
+  }
+
+  expect result == recalculate(case)
+}
+
+fn drop_later_counts(edit order: Order) {
+  if edit order.monthly is :by_count(totals) { totals.truncate(1) }
 }

@@ -1,4 +1,4 @@
-import ./samples { changed_to, date, flat_order }
+import ./samples { changed_to, date, flat_order, month }
 
 fn future_payments(case: Case) -> List<Amount> {
   match recalculate(case).schedule {
@@ -37,4 +37,19 @@ test "support that never ends and leaves no room recovers nothing" {
   case.children[0].support_ends = date("9999-12-31")
   expect recalculate(case).schedule
     == :recovery(recovery.Schedule { deductions: [], unrecovered: 1400 })
+}
+
+test "catching up stops where the calendar ends" {
+  var case = changed_to(100)
+  case.children[0].support_ends = date("9999-12-31")
+  case.old_orders = []
+  case.new_orders = [flat_order("9999-10-01", 100)]
+  case.payments = []
+  case.rules.yearly_interest_percent = 0
+  case.through = month("9999-11")
+  expect future_payments(case) == [300]
+
+  case.through = month("9999-12")
+  expect recalculate(case).schedule
+    == :catch_up(catch_up.Schedule { installments: [], remaining: Balance { arrears: 300 } })
 }
