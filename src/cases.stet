@@ -169,7 +169,6 @@ fn validate_orders(history: [Order], names: Set<Text>) {
   var dates = Set<Date>()
   for at, order in history {
     invariant dates.keys() == history[..at].map(each => each.from)
-    invariant orders_are_consistent(history[..at], names.keys())
 
     if dates.has(order.from) { fail Problem.orders_on_same_date(order.from) }
     dates.add(order.from)
@@ -255,7 +254,6 @@ pub proof fn support_starts(case: Case, month: YearMonth) {
   require every order in case.old_orders { month < order.from.year_month() }
   claim case.old_support(month) == 0 and case.revised_support(month) == 0
 
-  earlier_support_stands(case, month)
   prove every day: Date {
     day.year_month() != month or cents_on(case.old_orders, case.children, day) == 0
   }

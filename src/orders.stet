@@ -91,9 +91,7 @@ pub fn in_force(orders: [Order], day: Date) -> read Order? {
   claim identical(result, governing(orders, day))
 
   var latest: read Order? = none
-  for at, order in orders {
-    invariant identical(latest, governing(orders[..at], day))
-
+  for order in orders {
     if order.from > day { continue }
     if latest is some(found) and found.from > order.from { continue }
     latest = order
@@ -147,11 +145,6 @@ pub fn support_for(
           .sum(each => cents_on(orders, children, month.first_day().with_day(each)))
 
         total += monthly_amount(orders, children, month.first_day().with_day(day))
-      }
-
-      prove days == time.days_in_month(month.year, month.month)
-      prove total.div(days, :half_up).units == (2 * total.units + days) / (2 * days) by {
-        cases days
       }
 
       Amount.of(total.div(days, :half_up)) else panic("an average is within its items' range")

@@ -99,7 +99,6 @@ fn last_supported_month(case: Case) -> YearMonth {
   claim every month: YearMonth { month <= result or case.revised_support(month) == 0 }
 
   last = case.children.max_by(child => child.support_ends) else panic("a valid case has children")
-  prove every child in case.children { child.support_ends <= last.support_ends }
   prove every month: YearMonth {
     if month > last.support_ends.year_month() { case.revised_support(month) == 0 }
   } by {

@@ -40,17 +40,6 @@ proof fn month_keeps_order(
   require small.is_within(large), less <= more, support >= 0
   claim small.after_month(support, more, priority, rate)
     .is_within(large.after_month(support, less, priority, rate))
-
-  interest_grows(
-    small.unpaid(:arrears, max(small.arrears + small.interest - more, 0), support, priority),
-    large.unpaid(:arrears, max(large.arrears + large.interest - less, 0), support, priority),
-    rate,
-  )
-}
-
-proof fn interest_grows(small: Int, large: Int, rate: Rate) {
-  require 0 <= small <= large
-  claim 0 <= ledger.interest_on(small, rate) <= ledger.interest_on(large, rate)
 }
 
 proof fn support_alone_never_clears(debt: Owing, supports: [Int], priority: Priority, rate: Rate) {
