@@ -24,6 +24,8 @@
 ## Other rules
 - The account starts empty, in the month of the first order or payment. There's no opening balance,
   so earlier arrears have to be given as the orders and payments that led to them.
+- `months_before_filing` reaches back to the same day of the month as the filing, or to the last day
+  of a month that's too short to have it.
 - From the effective date on, the new orders replace every old one, even one with a later date.
 - A `per_child` order charges nothing for a child that it doesn't name. An `undivided` order holds
   in full until the last child's support ends.
@@ -34,8 +36,8 @@
 - Prorated support and interest are each rounded once a month, to the nearest cent, with halves up.
 - Payments and expenses are applied by date. On the same day, payments come first, as they're listed.
 - Credit is used at the end of a month, for the support that the month's payments didn't cover.
-- A deduction is at most the credit divided by `months`, rounded up to a cent. A month whose support
-  is already at or below the protected minimum has none.
+- A deduction is the credit divided by `months`, rounded up to a cent, or less if the credit runs out
+  or the protected minimum holds it back. A month whose support is at or below the minimum has none.
 - Catch-up installments go on after support ends, and interest runs until the arrears are paid.
 - A schedule stops at December 9999, where the calendar ends.
 - A case is refused if it has no children or no new order, repeats an id or a child's name, has two
@@ -43,4 +45,5 @@
   is one with an unknown field, or with a payment, an expense or an interest waiver after `through`.
 - A `by_count` order is refused if a month that's worked out needs an amount that it doesn't list.
 - Amounts can't be negative, so leave out a payment that bounced. An amount or a balance above
-  10^15 is refused, to keep the arithmetic exact.
+  10^15 is refused, to keep the arithmetic exact. That includes a balance under an installment that's
+  only tried, in the search for the smallest.

@@ -59,24 +59,62 @@ NOTES.md has the open questions, and the details of rounding and timing.
 
 ## What's proved
 
-Whenever `recalculate` returns a result:
+The claims are on `recalculate`, in src/recalculation.stet. It objects to a case's facts exactly when
+they're ambiguous or contradictory, and whenever it returns a result, all of this holds.
 
-- In every month before the one with the effective date, the old and new accounts are identical. The
-  effective date is never before the first new order's, nor in a month that the rules don't reach.
-- In both accounts, every payment and expense is applied exactly once, in full, in its own month.
+**The change**
+- It takes effect on the first day that both the new orders and the local rules allow, and no later.
+- The old account charges each month's support, to the cent, as the old orders alone set it. The new
+  account keeps the old amount for each day before the effective date, even in that date's month, and
+  uses the new orders from then on. Under `whole_month`, only the 1st counts.
+- In every month before the one with the effective date, the two accounts are identical.
+- Both start empty and run month by month to `through`. No month with support is left out.
+
+**Payments and balances, in both accounts**
+- Every payment and expense is applied exactly once, in full, in its own month. They're applied by
+  date. On one day, payments come before expenses, each as they're listed.
 - No debt is overpaid, none is paid until those ahead of it are cleared, and credit comes last.
+- Interest is a twelfth of the yearly rate, to the cent, on earlier months' unpaid arrears. A waiver
+  caps the new account's interest at the old one's, in the months that it covers and no others.
+- Credit covers what it can of a month's unpaid support, and the rest becomes arrears. Unpaid interest
+  stays interest. No interest is charged in a month that opens in credit.
 - Each net balance is the previous one, plus the support and interest charged, less what was received.
-  Nobody holds a credit and a debt at once, or is charged interest in a month that opens in credit.
+
+**The schedule**
+- Each month's support is what the new account would charge for that month.
 - A month with a deduction still pays at least the protected minimum, and no month has two.
-- The deductions and what's reported as unrecovered add up to the credit. Catch-up payments add up to
-  the debt and its later interest, less what's reported as remaining, and never overshoot.
+- Each deduction is the even share, unless the credit runs out or the minimum holds it back. While
+  credit is left, no month with support above the minimum is passed over.
+- The deductions and what's reported as unrecovered add up to the credit.
+- Catching up starts in the month after `through`. Each month pays the installment, or what's owed if
+  that's less, and has the interest and balance that the rules give. It stops when the debt is gone
+  or the months run out. Its payments add up to the debt and its later interest, less what's reported
+  as remaining, and never overshoot.
+- An installment that's worked out clears the debt in time, and no smaller one would. (A statement
+  through December 9999 leaves no month to pay in.)
+
+## Where the proofs stop
+
+- They start at a `Case` and end at a `Recalculation`, so they don't cover JSON or the printed report.
+- They don't say that a consistent case gets a result. It can still be refused for an amount that a
+  `by_count` order lacks, or for a total above 10^15. Nor do they rule out a panic or an endless loop.
+- They show that the code follows NOTES.md, and not that those rules are the law anywhere.
+
+## What's checked at run time
+
+- Nobody holds a credit and a debt at once. That's a condition on the type `Balance`, so a call would
+  panic before it returned such a balance.
+- An amount is from 0 to 10^15, a priority names each debt once, and there's at least one new order.
+  These are conditions on types too, which are tested as a case is read.
 
 ## What's only tested
 
-- The amount of each month's support and interest, including the split within the month of the
-  effective date, the sequence of payments within a month, and how a month's closing balance divides
-  between arrears and interest. Generated cases are compared with an independent day-by-day model.
-- That a schedule is even, that its installment is the smallest that works, and that a parent who
-  follows it ends with the balance that it promises.
-- That sound cases are accepted and faulty ones refused, and the JSON and the printed report.
+- That consistent cases get a result, that a missing `by_count` amount or too large a total is
+  refused, and which reason a refusal gives.
+- That a parent who follows the schedule gets a later statement with the balance that it promised.
+- That less support never leaves the paying parent owing more, nor more support less.
+- Each row's `difference()`, the JSON, the printed report and the exit codes.
 - Size: a history of 9,999 years and 240,000 payments, which takes about a second.
+
+As a check on the claims themselves, generated cases are compared with an independent day-by-day
+model. They have up to three children and 24 months, and every kind of order and local rule.
