@@ -97,13 +97,14 @@ they're ambiguous or contradictory, and whenever it returns a result, all of thi
 
 - They start at a `Case` and end at a `Recalculation`, so they don't cover JSON or the printed report.
 - They don't say that a consistent case gets a result. It can still be refused for an amount that a
-  `by_count` order lacks, or for a total above 10^15. Nor do they rule out a panic or an endless loop.
+  `by_count` order lacks, or for a total above 10^15. Nor do they rule out an endless loop, or the
+  few `panic` calls that state an assumption.
 - They show that the code follows NOTES.md, and not that those rules are the law anywhere.
 
 ## What's checked at run time
 
 - Nobody holds a credit and a debt at once. That's a condition on the type `Balance`, so a call would
-  panic before it returned such a balance.
+  panic before it returned such a balance. `stet release` also proves that it's never broken.
 - An amount is from 0 to 10^15, a priority names each debt once, and there's at least one new order.
   These are conditions on types too, which are tested as a case is read.
 
