@@ -1,0 +1,57 @@
+#!/bin/sh
+# Adds the library to a new project, as its users would, and calls it from there.
+set -eu
+
+library=$(cd "$(dirname "$0")/.." && pwd)
+work=$(mktemp -d)
+trap 'rm -rf "$work"' EXIT
+cd "$work"
+
+stet new . tool empty
+stet add "$library" court/backdate
+cp "$library/examples/decrease.json" src/
+
+cat > src/main.stet <<'END'
+import json
+import court/backdate { Case, CatchUpRules, Entry, Problem, recalculate }
+
+const decrease: Str = embed "decrease.json"
+
+fn print_schedule(case: Case) {
+  result = recalculate(case) catch Problem(problem) {
+    Console.print("refused: {problem}")
+    return
+  }
+
+  match result.schedule {
+    :settled => Console.print("settled")
+    :catch_up(plan) => for each in plan.installments { Console.print("add {each.extra}") }
+    :recovery(plan) => for each in plan.deductions { Console.print("deduct {each.deducted}") }
+  }
+}
+
+fn main() {
+  var case = json.decode_strict<Case>(decrease)
+  print_schedule(case)
+
+  // Without the last two payments, and with no interest, 604.50 is owed.
+  case.payments.truncate(4)
+  case.rules.yearly_interest_percent = 0
+  case.rules.catch_up = CatchUpRules { months: 6, installment: 400 }
+  print_schedule(case)
+
+  case.payments.push(Entry { id: "may", date: case.filed, amount: 1 })
+  print_schedule(case)
+}
+END
+
+stet run > out
+diff - out <<'END'
+deduct 200.00
+deduct 200.00
+deduct 200.00
+deduct 145.25
+add 400.00
+add 204.50
+refused: two payments or expenses have the id may
+END
