@@ -7,7 +7,7 @@ to use the credit. It knows no jurisdiction's law, so you supply the local rules
 
 ## Run it
 
-    stet build
+    stet build src/backdate/main.stet -o tmp/main
     tmp/main examples/decrease.json          # a report, as in examples/decrease.txt
     tmp/main --json < examples/increase.json # the whole result, as JSON
 

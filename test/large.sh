@@ -2,6 +2,10 @@
 # Runs cases far larger than any real one through the built program, $PROGRAM.
 set -eu
 
+work=$(mktemp -d)
+trap 'rm -rf "$work"' EXIT
+cd "$work"
+
 # Prints a case that starts in the year 1. Its arguments are the new monthly amount, the number of
 # years paid at the old amount of 400, the statement's last month and the yearly interest.
 make_case() {

@@ -1,10 +1,10 @@
 // These tests run the real main on a simulated machine.
 import server/scenarios { CommandResult, run_command }
 
-const decrease: Str = embed "../examples/decrease.json"
-const decrease_report: Str = embed "../examples/decrease.txt"
-const increase: Str = embed "../examples/increase.json"
-const increase_report: Str = embed "../examples/increase.txt"
+const decrease: Str = embed "../../examples/decrease.json"
+const decrease_report: Str = embed "../../examples/decrease.txt"
+const increase: Str = embed "../../examples/increase.json"
+const increase_report: Str = embed "../../examples/increase.txt"
 
 fn with_tool(scene: fn()) {
   scenarios.run(main, autostart: false, files: [("case.json", decrease)], scene)

@@ -1,14 +1,10 @@
 // Lays a recalculation out for the parents to read.
 must only panic explicitly
 
+import backdate {
+  Balance, CatchUpSchedule, Money, Recalculation, RecoverySchedule, Row, Split, Statement,
+}
 import unicode { Align }
-import ./allocation { Split }
-import ./catch_up
-import ./comparison { Row }
-import ./ledger { Balance, Statement }
-import ./money { Money }
-import ./recalculation { Recalculation }
-import ./recovery
 
 fn figure(amount: Money) -> Text { amount.text().with_commas() }
 
@@ -109,7 +105,7 @@ fn receipts_table(months: [Row]) -> Text {
   "How each payment is applied\n{format_table(3, headings, rows)}"
 }
 
-fn catch_up_table(plan: catch_up.Schedule) -> Text {
+fn catch_up_table(plan: CatchUpSchedule) -> Text {
   headings: List<Text> = ["Month", "Support", "Extra", "To pay", "Interest", "Still owed"]
   rows: List<List<Text>> = plan.installments.map(each => [
     "{each.month}",
@@ -128,7 +124,7 @@ fn catch_up_table(plan: catch_up.Schedule) -> Text {
   text
 }
 
-fn recovery_table(plan: recovery.Schedule) -> Text {
+fn recovery_table(plan: RecoverySchedule) -> Text {
   headings: List<Text> = ["Month", "Support", "Deducted", "To pay", "Credit left"]
   rows: List<List<Text>> = plan.deductions.map(each => [
     "{each.month}",

@@ -1,8 +1,8 @@
 // The proofs end at the result, so these tests read its figures back from what's printed.
+import backdate { recalculate }
 import json
-import ./recalculation { recalculate }
-import ./samples { changed_to }
-import ./sketches { Sketch }
+import ../samples { changed_to }
+import ../sketches { Sketch }
 
 // The words of each line that starts with this label, without the label.
 fn cells_after(label: Str, printed: Str) -> List<List<Text>> {

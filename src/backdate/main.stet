@@ -1,11 +1,10 @@
 // Reads a case as JSON, and prints its recalculation.
 must only panic explicitly
 
+import backdate { Case, recalculate }
 import cli
 import io
 import json
-import ./cases { Case }
-import ./recalculation { recalculate }
 import ./report
 
 // Recalculates child support after an order is changed retroactively.
