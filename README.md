@@ -15,13 +15,13 @@ It exits with 1 for a faulty case, 2 for a wrong option or an unreadable file, a
 
 ## Call it
 
-`recalculate` takes a `Case` (src/cases.stet), built in code or read from JSON, and uses no files or
-clock. From a module in src/:
+Add this folder to your project with `stet add DIR court/backdate`, choosing any scope for `court`.
+`recalculate` takes a `Case`, built in code or read from JSON, and uses no files or clock.
+backdate.stet lists the types of a case, its result and its refusals.
 
 ```stet
 import json
-import ./cases { Case }
-import ./recalculation { recalculate }
+import court/backdate { Case, recalculate }
 
 pub fn print_differences(case_json: Str) {
   result = recalculate(json.decode_strict<Case>(case_json))

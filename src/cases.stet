@@ -124,7 +124,7 @@ spec fn receipts_are_consistent(receipts: [Receipt], through: YearMonth) -> Bool
 }
 
 // Fails if the facts are ambiguous or contradict each other.
-pub fn Case.validate(self) {
+pub fn Case.validate(self) fails Problem {
   claim succeeds == @is_consistent()
   claim if succeeds {
     every receipt in @receipts() { receipt.date.year_month() <= @through }

@@ -1,4 +1,4 @@
-// The library's entry point: recalculates a case after its order has been changed retroactively.
+// Recalculates a case after its order has been changed retroactively.
 must only panic explicitly
 
 import json { Json }
