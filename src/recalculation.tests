@@ -1,3 +1,4 @@
+import ./orders { Child }
 import ./samples { changed_to, date, flat_order, month }
 
 fn future_payments(case: Case) -> List<Amount> {
@@ -52,4 +53,19 @@ test "catching up stops where the calendar ends" {
   case.through = month("9999-12")
   expect recalculate(case).schedule
     == :catch_up(catch_up.Schedule { installments: [], remaining: Balance { arrears: 300 } })
+}
+
+test "when a child joins, a refusal points to the old order that lacks an amount" {
+  var case = changed_to(500)
+  joins = date("2026-03-01")
+  case.children.push(Child { name: "Ben", support_starts: joins, support_ends: date("2044-02-29") })
+  case.old_orders[0].monthly = :by_count([450])
+  case.new_orders[0].monthly = :by_count([500, 800])
+  expect refusal(case)
+    == "by_count [450.00] has no amount for a child count of 2, which is needed on 2026-03-01"
+}
+
+fn refusal(case: Case) -> Text? {
+  _ = recalculate(case) catch e { return "{e}" }
+  none
 }
