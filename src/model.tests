@@ -189,6 +189,26 @@ test "an amount that an order doesn't list is never guessed" (sketch: Sketch) {
   expect result == recalculate(case)
 }
 
+test "a refusal for a missing amount quotes an order that lacks it on that day" (
+  sketch: Sketch,
+  is_old_short: Bool,
+) {
+  var case = sketch.to_case()
+  if is_old_short {
+    for edit order in case.old_orders { drop_later_counts(edit order) }
+  } else {
+    for edit order in case.new_orders { drop_later_counts(edit order) }
+  }
+
+  _ = recalculate(case) catch MissingAmount(missing) {
+    order = model_orders(case, missing.day, not is_old_short).max_by(each => each.from)
+    expect order?.monthly is some(:by_count(totals))
+      and totals.size < missing.children
+      and "{missing}".contains("{totals}")
+    return
+  }
+}
+
 fn drop_later_counts(edit order: Order) {
   if edit order.monthly is :by_count(totals) { totals.truncate(1) }
 }
