@@ -23,12 +23,13 @@ pub type Proration =
   | by_day       // Each day bears an equal share of the amount that's in force on it.
   | whole_month  // The amount that's in force on the first day holds for the month.
 
-// A `by_count` order is in force on a day when it lists no amount for that many children.
-pub data MissingAmount { day: Date, children: Int }
+// A `by_count` order is in force on a day when it lists no amount for that many children. Its
+// `totals` say which order it is, since an old one and a new one may both be in force that day.
+pub data MissingAmount { totals: List<Amount>, day: Date, children: Int }
 
 pub MissingAmount is Shown {
   fn text(self) -> LogLine {
-    "the order in force on {@day} has no amount for a child count of {@children}"
+    "by_count {@totals} has no amount for a child count of {@children}, which is needed on {@day}"
   }
 }
 
@@ -110,7 +111,8 @@ fn monthly_amount(orders: [Order], children: [Child], day: Date) -> Amount {
 
   match order.monthly {
     :undivided(total) => total
-    :by_count(totals) => totals.get(count - 1) else fail MissingAmount { day, children: count }
+    :by_count(totals) => totals.get(count - 1)
+      else fail MissingAmount { totals, day, children: count }
     :per_child(amounts) => {
       var total: Amount = 0
       for child in children {

@@ -75,7 +75,7 @@ test "a faulty case exits with 1, says why and prints no figures" with scenarios
     expect_refusal(
       "600, 900",
       "600",
-      "the order in force on 2026-05-01 has no amount for a child count of 2",
+      "by_count [600.00] has no amount for a child count of 2, which is needed on 2026-05-01",
     )
     expect_refusal("600, 900", "600, 1000000000000000", "a total is above 1,000,000,000,000,000.00")
   })
