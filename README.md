@@ -59,8 +59,9 @@ NOTES.md has the open questions, and the details of rounding and timing.
 
 ## What's proved
 
-The claims are on `recalculate`, in src/recalculation.stet. It objects to a case's facts exactly when
-they're ambiguous or contradictory, and whenever it returns a result, all of this holds.
+The claims are on `recalculate`, in src/recalculation.stet. It never panics or loops forever, so every
+case gets a result or a refusal. It objects to a case's facts exactly when they're ambiguous or
+contradictory, and whenever it returns a result, all of this holds.
 
 **The change**
 - It takes effect on the first day that both the new orders and the local rules allow, and no later.
@@ -78,6 +79,7 @@ they're ambiguous or contradictory, and whenever it returns a result, all of thi
   caps the new account's interest at the old one's, in the months that it covers and no others.
 - Credit covers what it can of a month's unpaid support, and the rest becomes arrears. Unpaid interest
   stays interest. No interest is charged in a month that opens in credit.
+- Nobody holds a credit and a debt at once.
 - Each net balance is the previous one, plus the support and interest charged, less what was received.
 
 **The schedule**
@@ -97,16 +99,13 @@ they're ambiguous or contradictory, and whenever it returns a result, all of thi
 
 - They start at a `Case` and end at a `Recalculation`, so they don't cover JSON or the printed report.
 - They don't say that a consistent case gets a result. It can still be refused for an amount that a
-  `by_count` order lacks, or for a total above 10^15. Nor do they rule out an endless loop, or the
-  few `panic` calls that state an assumption.
+  `by_count` order lacks, or for a total above 10^15.
 - They show that the code follows NOTES.md, and not that those rules are the law anywhere.
 
 ## What's checked at run time
 
-- Nobody holds a credit and a debt at once. That's a condition on the type `Balance`, so a call would
-  panic before it returned such a balance. `stet release` also proves that it's never broken.
 - An amount is from 0 to 10^15, a priority names each debt once, and there's at least one new order.
-  These are conditions on types too, which are tested as a case is read.
+  These are conditions on types, which are tested as a case is read.
 
 ## What's only tested
 

@@ -142,6 +142,7 @@ pub fn compare(case: Case) -> List<Row> {
   var rows = List<Row>(), month = first_month(case, receipts), applied = 0
   var original_balance = Balance {}, revised_balance = Balance {}
   loop {
+    decreases month.months_until(case.through)
     invariant month <= case.through and 0 <= applied <= receipts.size
     invariant is_early_enough(rows.first()?.month else month, case)
     invariant if month <= effective_month { revised_balance == original_balance }

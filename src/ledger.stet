@@ -143,6 +143,7 @@ pub fn run_month(
   for at, receipt in receipts {
     invariant applications.map(each => each.receipt) == receipts[..at]
     invariant is_left_after(owed, applications, opening, support)
+    invariant credit == 0 or (owed.arrears == 0 and owed.interest == 0)
 
     invariant owed.current.units
       == support.units - applications.sum(each => each.split.paid.current.units)

@@ -109,6 +109,7 @@ fn last_supported_month(case: Case) -> YearMonth {
 }
 
 fn schedule_for(case: Case, balance: Balance) -> Schedule {
+  require case.children.size > 0
   claim if succeeds { result.settles(balance) and result.keeps_minimum(case) }
   claim if succeeds { result.charges_support(case) }
   claim if succeeds { result.recovers_promptly(case, balance.credit) }
@@ -146,6 +147,10 @@ fn schedule_for(case: Case, balance: Balance) -> Schedule {
 
 // Fails with a `cases.Problem`, an `orders.MissingAmount` or `money.TooLarge`.
 pub fn recalculate(case: Case) -> Recalculation {
+  // Every case gets a result or a refusal.
+  claim terminates
+  claim never panics
+
   // A case's facts are objected to exactly when they're ambiguous or contradictory.
   claim (fails cases.Problem) == not case.is_consistent()
 
