@@ -142,7 +142,10 @@ pub fn run_month(
   var credit = opening.credit, applications = List<Application>()
   for at, receipt in receipts {
     invariant applications.map(each => each.receipt) == receipts[..at]
+
+    // Each receipt meets the debts that the last one left.
     invariant is_left_after(owed, applications, opening, support)
+
     invariant credit == 0 or (owed.arrears == 0 and owed.interest == 0)
 
     invariant owed.current.units
