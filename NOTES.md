@@ -11,6 +11,17 @@
    it's refunded is for the court to say.
 4. **What if the order reaches further back than the local rules permit?** It takes effect on the
    earliest permitted date, and the result gives both dates. The case isn't refused.
+5. **Does an old order cover a child who joins the case later?** An `undivided` or `by_count` order is
+   taken to cover every child in the case, even one who's added by the new order. So an `undivided`
+   old order goes on charging for a new baby after the elder child's support ends, even before the
+   effective date, and a `by_count` one is refused if it has no amount for the larger family. The
+   alternative is for each order to say which children it covers. Today only `per_child` can.
+6. **Should a case be refused over a figure that wouldn't be in its result?** It is, in two ways. A
+   `by_count` order needs its amounts for all of `catch_up.months`, even if the debt is paid sooner.
+   And the limit of 10^15 applies to each installment that's tried in the search for the smallest,
+   which can refuse support of 10^11 a month with 100 years to catch up, or 10^8 with no end. Fewer
+   `months` avoids both. The alternative is to look at only the months that are used, and to search
+   with a second copy of the ledger in wider numbers.
 
 ## Rules that must always hold
 1. No month before the permitted effective date changes.
@@ -45,5 +56,4 @@
   is one with an unknown field, or with a payment, an expense or an interest waiver after `through`.
 - A `by_count` order is refused if a month that's worked out needs an amount that it doesn't list.
 - Amounts can't be negative, so leave out a payment that bounced. An amount or a balance above
-  10^15 is refused, to keep the arithmetic exact. That includes a balance under an installment that's
-  only tried, in the search for the smallest.
+  10^15 is refused, to keep the arithmetic exact.

@@ -45,6 +45,9 @@ See examples/ for two whole cases. A field marked `?` may be left out.
 | `through` | The statement's last month. The schedule starts in the next |
 | `rules` | The local rules, below |
 
+An `undivided` or `by_count` order covers every child in the case. If the new order adds a child whom
+the old one didn't cover, give the old one as `per_child`.
+
 | Rule | Says |
 |-|-|
 | `backdating` | How far back a change may reach: `{"months_before_filing": 0}` or `"unlimited"` |
@@ -60,8 +63,8 @@ NOTES.md has the open questions, and the details of rounding and timing.
 ## What's proved
 
 The claims are on `recalculate`, in src/recalculation.stet. It never panics or loops forever, so every
-case gets a result or a refusal. It objects to a case's facts exactly when they're ambiguous or
-contradictory, and whenever it returns a result, all of this holds.
+case gets a result or a refusal. It objects to a case's facts exactly when they have one of the faults
+that NOTES.md lists, such as a repeated id. Whenever it returns a result, all of this holds.
 
 **The change**
 - It takes effect on the first day that both the new orders and the local rules allow, and no later.
@@ -99,7 +102,10 @@ contradictory, and whenever it returns a result, all of this holds.
 
 - They start at a `Case` and end at a `Recalculation`, so they don't cover JSON or the printed report.
 - They don't say that a consistent case gets a result. It can still be refused for an amount that a
-  `by_count` order lacks, or for a total above 10^15.
+  `by_count` order lacks, or for a total above 10^15. That a missing amount is refused, and isn't
+  charged as nothing, is only tested.
+- They take the facts as given. A payment that's listed under two ids counts twice, and one with a
+  mistyped year is applied in that year.
 - They show that the code follows NOTES.md, and not that those rules are the law anywhere.
 
 ## What's checked at run time
