@@ -20,7 +20,7 @@
    `by_count` order needs its amounts for all of `catch_up.months`, even if the debt is paid sooner.
    And the limit of 10^15 applies to each installment that's tried in the search for the smallest,
    which can refuse support of 10^11 a month with 100 years to catch up, or 10^8 with no end. Fewer
-   `months` avoids both. The alternative is to look at only the months that are used, and to search
+   `months` helps with both. The alternative is to look only at the months that are used, and to search
    with a second copy of the ledger in wider numbers.
 
 ## Rules that must always hold
