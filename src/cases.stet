@@ -248,6 +248,39 @@ pub proof fn earlier_support_stands(case: Case, month: YearMonth) {
   }
 }
 
+// Adding a child whom no old order covers changes no month's support in the old account, and none
+// before the effective date in the new one. The new orders may be reworded to take the child in.
+pub proof fn added_child_leaves_the_past(case: Case, larger: Case, at: Size, month: YearMonth) {
+  require at < larger.children.size
+  require case.children == larger.children[..at] + larger.children[at + 1..]
+  require identical(case.old_orders, larger.old_orders)
+  require case.rules.proration == larger.rules.proration
+  require every order in case.old_orders { order.leaves_out(larger.children[at]) }
+
+  claim larger.old_support(month) == case.old_support(month)
+  claim if month < min(case.effective_date(), larger.effective_date()).year_month() {
+    larger.revised_support(month) == case.revised_support(month)
+  }
+
+  prove every day: Date {
+    cents_on(larger.old_orders, larger.children, day)
+      == cents_on(case.old_orders, case.children, day)
+  } by {
+    if orders.governing(case.old_orders, day) is some(order) {
+      orders.ignores_child(
+        order,
+        larger.children[..at],
+        larger.children[at],
+        larger.children[at + 1..],
+        day,
+      )
+    }
+  }
+
+  earlier_support_stands(case, month)
+  earlier_support_stands(larger, month)
+}
+
 // Nothing is due before the first order takes effect.
 pub proof fn support_starts(case: Case, month: YearMonth) {
   require month < case.effective_date().year_month()

@@ -3,13 +3,15 @@ import json
 import ./cases { Case }
 import ./ledger { Balance }
 import ./money { Amount }
+import ./orders { Order }
 import ./recalculation { recalculate }
+import ./sketches { ChildSketch, Sketch }
 
 const new_child_json: Str = embed "../examples/new_child.json"
 
 // An old order of 500 for Ana was paid in full until her support ended in March. A new order adds
 // her brother Ben, who was born in February, and takes effect in July.
-fn new_child() -> Case { json.decode<Case>(new_child_json) }
+fn new_child() -> Case { json.decode_strict<Case>(new_child_json) }
 
 // What's due from January to August, and the balance at the end.
 data Account { due: List<Amount>, closing: Balance }
@@ -38,4 +40,59 @@ test "an order by count needs no amount for a child that it doesn't cover" {
   var case = new_child()
   case.old_orders[0].monthly = :by_count([500])
   expect recalculate(case) == recalculate(new_child())
+}
+
+// The generated case, in which each order names its children, and has no amount to spare.
+fn with_exact_orders(sketch: Sketch) -> Case {
+  var case = sketch.to_case()
+  names = case.children.map(child => child.name)
+  for edit order in case.old_orders { make_exact(edit order, names) }
+  for edit order in case.new_orders { make_exact(edit order, names) }
+  case
+}
+
+fn make_exact(edit order: Order, everyone: List<Text>) {
+  if order.monthly is :per_child(_) { return }
+  names = order.covers else everyone
+  if edit order.monthly is :by_count(totals) { totals.truncate(names.size) }
+  order.covers = names
+}
+
+// Adds Dee, whom no order covers, anywhere in the list of children.
+fn with_dee(sketch: Sketch, dates: ChildSketch, position: u8) -> Case {
+  var case = with_exact_orders(sketch)
+  case.children.insert(Int(position) % (case.children.size + 1), sketch.to_child("Dee", dates))
+  case
+}
+
+test "a child whom no order covers changes nothing" (
+  sketch: Sketch,
+  dates: ChildSketch,
+  position: u8,
+) {
+  expect recalculate(with_dee(sketch, dates, position)) == recalculate(sketch.to_case())
+}
+
+test "a child whom only the new orders cover leaves the old account and earlier months alone" (
+  sketch: Sketch,
+  dates: ChildSketch,
+  position: u8,
+) {
+  var case = with_dee(sketch, dates, position)
+  for edit order in case.new_orders {
+    if edit order.covers is some(names) { names.push("Dee") }
+    match edit order.monthly {
+      :per_child(amounts) => amounts["Dee"] = 1000
+      :by_count(totals) => totals.push(1000)
+      :undivided(_) => {}
+    }
+  }
+
+  before = recalculate(sketch.to_case())
+  after = recalculate(case)
+  expect after.months.map(row => row.original) == before.months.map(row => row.original)
+
+  effective = before.effective_date.year_month()
+  expect after.months.filter(row => row.month < effective)
+    == before.months.filter(row => row.month < effective)
 }

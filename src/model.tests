@@ -23,8 +23,9 @@ fn model_orders(case: Case, today: Date, is_revised: Bool) -> List<Order> {
 fn model_rate(case: Case, today: Date, is_revised: Bool) -> Int {
   begun = model_orders(case, today, is_revised).sorted_by(order => order.from)
   order = begun.last() else return 0
-  children =
-    case.children.filter(child => (child.support_starts else today) <= today <= child.support_ends)
+  children = case.children
+    .filter(child => order.covers?.has(child.name) else true)
+    .filter(child => (child.support_starts else today) <= today <= child.support_ends)
   if children.is_empty() { return 0 }
   match order.monthly {
     :per_child(amounts) => children.sum(child => amounts.get(child.name)?.units else 0)

@@ -12,11 +12,17 @@ pub data Child { name: Text, support_starts: Date? = none, support_ends: Date }
 // The monthly amount that an order sets.
 pub type Terms =
   | per_child(Map<Text, Amount>)  // An amount for each child that it names.
-  | by_count(List<Amount>)        // The total for one child, for two, and so on.
-  | undivided(Amount)             // One total, for as long as any child is supported.
+  | by_count(List<Amount>)        // The total for one covered child, for two, and so on.
+  | undivided(Amount)             // One total, for as long as any covered child is supported.
 
 // An order is in force from its date until the next order's.
-pub data Order { from: Date, monthly: Terms }
+pub data Order {
+  from: Date,
+  monthly: Terms,
+
+  // The names of the children that a `by_count` or `undivided` order is for, or none for them all.
+  covers: List<Text>? = none,
+}
 
 // How to charge a month in which the amount changes.
 pub type Proration =
@@ -50,18 +56,30 @@ pub spec fn governing(orders: [Order], day: Date) -> Order? {
 // The monthly amount, in cents, that these orders set on this day.
 pub spec fn cents_on(orders: [Order], children: [Child], day: Date) -> Int {
   order = governing(orders, day) else return 0
-  order.monthly.cents_for(children, day)
+  order.cents_for(children, day)
 }
 
-pub spec fn Terms.cents_for(self, children: [Child], day: Date) -> Int {
-  count = children.count(child => child.is_eligible(day))
+pub spec fn Order.cents_for(self, children: [Child], day: Date) -> Int {
+  count = children.count(child => child.is_eligible(day) and not @leaves_out(child))
   if count == 0 { return 0 }
 
-  match self {
+  match @monthly {
     :undivided(total) => total.units
     :by_count(totals) => totals.get(count - 1)?.units else 0
     :per_child(amounts) => children.sum(child => child.cents_from(amounts, day))
   }
+}
+
+// The order says whom it's for, and this child isn't among them.
+pub spec fn Order.leaves_out(self, child: Child) -> Bool {
+  if @monthly is :per_child(amounts) { return not amounts.has(child.name) }
+  @covers is some(names) and every name in names { name != child.name }
+}
+
+// A child whom an order doesn't cover never changes what it charges, wherever they're listed.
+pub proof fn ignores_child(order: Order, front: [Child], child: Child, back: [Child], day: Date) {
+  require order.leaves_out(child)
+  claim order.cents_for(front + [child] + back, day) == order.cents_for(front + back, day)
 }
 
 spec fn Child.is_eligible(self, day: Date) -> Bool {

@@ -26,10 +26,16 @@ table Start | year: Int {
   no_leap   | 2099
 }
 
-data ChildSketch { starts: Day?, days: Day }
+pub data ChildSketch { starts: Day?, days: Day }
 
-// A `per_child` order leaves out each child whose flag is set.
-data OrderSketch { from: Day, kind: Kind, amounts: [Cents; 3], left_out: [Bool; 3] }
+// An order that names its children leaves out each one whose flag is set.
+data OrderSketch {
+  from: Day,
+  kind: Kind,
+  amounts: [Cents; 3],
+  has_covers: Bool,
+  left_out: [Bool; 3],
+}
 
 pub data Sketch {
   start: Start,
@@ -74,13 +80,17 @@ fn Sketch.month_at(self, index: Int) -> YearMonth {
   @day(0).year_month().plus_months(index) else panic("that's a month")
 }
 
+pub fn Sketch.to_child(self, name: Str, sketch: ChildSketch) -> Child {
+  Child {
+    name,
+    support_starts: sketch.starts.map(offset => @day(offset)),
+    support_ends: @day((sketch.starts else 0) + sketch.days),
+  }
+}
+
 fn Sketch.to_children(self) -> List<Child> {
   sketches = [@eldest] + @younger.filter_map(each => each)
-  List.filled_by(sketches.size, at => Child {
-    name: names[at],
-    support_starts: sketches[at].starts.map(offset => @day(offset)),
-    support_ends: @day((sketches[at].starts else 0) + sketches[at].days),
-  })
+  List.filled_by(sketches.size, at => @to_child(names[at], sketches[at]))
 }
 
 fn Sketch.to_orders(self, sketches: [OrderSketch]) -> List<Order> {
@@ -100,7 +110,9 @@ fn Sketch.to_orders(self, sketches: [OrderSketch]) -> List<Order> {
       :undivided => :undivided(cents(sketch.amounts[0]))
     }
 
-    history.push(Order { from, monthly })
+    has_covers = sketch.has_covers and sketch.kind != :per_child and shares.size > 0
+    covers: List<Text>? = if has_covers { shares.keys().reversed() } else { none }
+    history.push(Order { from, monthly, covers })
   }
 
   history
