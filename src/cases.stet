@@ -311,10 +311,10 @@ pub fn Case.revised_orders(self) -> List<Order> {
   effective = @effective_date()
   first = orders.in_force(@new_orders, effective) else panic("a new order has begun by then")
   var revised = @old_orders.filter(order => order.from < effective)
-  revised.push(Order { from: effective, monthly: first.monthly })
+  revised.push(Order { ..first, from: effective })
   revised += @new_orders.filter(order => order.from > effective)
   prove every day: Date { cents_on(revised, @children, day) == @revised_cents_on(day) } by {
-    orders.spliced(@old_orders, @new_orders, Order { from: effective, monthly: first.monthly }, day)
+    orders.spliced(@old_orders, @new_orders, Order { ..first, from: effective }, day)
   }
 
   revised

@@ -3,8 +3,9 @@ import json
 import ./cases { Case }
 import ./ledger { Balance }
 import ./money { Amount }
-import ./orders { Order }
+import ./orders { Child, Order }
 import ./recalculation { recalculate }
+import ./samples { date, entry, flat_order }
 import ./sketches { ChildSketch, Sketch }
 
 const new_child_json: Str = embed "../examples/new_child.json"
@@ -40,6 +41,56 @@ test "an order by count needs no amount for a child that it doesn't cover" {
   var case = new_child()
   case.old_orders[0].monthly = :by_count([500])
   expect recalculate(case) == recalculate(new_child())
+}
+
+test "an order by count goes by how many of the children that it covers are supported" {
+  var case = new_child()
+  case.children[0].support_ends = date("2026-03-15")
+  case.children.push(Child { name: "Cy", support_ends: date("2026-05-31") })
+  case.old_orders[0].monthly = :by_count([600, 900])
+  case.old_orders[0].covers = ["Cy", "Ana"]
+  case.new_orders[0].monthly = :by_count([400, 700, 950])
+  expect old_account(case) == Account {
+    due: [900, 900, 745.16, 600, 600, 0, 0, 0],
+    closing: Balance { arrears: 2245.16, interest: 53.15 },
+  }
+
+  expect new_account(case) == Account {
+    due: [900, 900, 745.16, 600, 600, 0, 400, 400],
+    closing: Balance { arrears: 3045.16, interest: 55.15 },
+  }
+}
+
+fn order_for(name: Str, from: Str, amount: Amount) -> Order {
+  Order { ..flat_order(from, amount), covers: [name] }
+}
+
+test "credit isn't deducted after the last covered child's support ends" {
+  var case = new_child()
+  case.children[0].support_ends = date("2026-10-31")
+  case.new_orders = [order_for("Ana", "2026-07-01", 300)]
+  case.payments = List.filled_by(8, i => entry("p{i + 1}", "2026-0{i + 1}-01", 500))
+  expect new_account(case).closing == Balance { credit: 400 }
+  expect recalculate(case).schedule is :recovery(plan)
+    and plan.deductions.map(each => "{each.month} {each.deducted}")
+      == ["2026-09 100.00", "2026-10 100.00"]
+    and plan.unrecovered == 200
+}
+
+test "a new order keeps its children when the local rules move its date" {
+  var case = new_child()
+  case.children[0].support_ends = date("2026-07-31")
+  case.new_orders = [order_for("Ana", "2026-02-01", 300)]
+  expect new_account(case).due == [500, 500, 500, 500, 500, 500, 300, 0]
+  expect recalculate(case).schedule is :catch_up(plan)
+    and plan.installments.map(each => each.support) == [0, 0, 0, 0, 0, 0]
+}
+
+test "an earlier order doesn't come back when a later one has no child left" {
+  var case = new_child()
+  case.old_orders.push(order_for("Ben", "2025-12-01", 200))
+  expect recalculate(case).months.map(row => row.original.support)
+    == [0, 500, 500, 500, 0, 0, 0, 0, 0]
 }
 
 // The generated case, in which each order names its children, and has no amount to spare.

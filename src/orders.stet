@@ -29,8 +29,8 @@ pub type Proration =
   | by_day       // Each day bears an equal share of the amount that's in force on it.
   | whole_month  // The amount that's in force on the first day holds for the month.
 
-// A `by_count` order is in force on a day when it lists no amount for that many children. Its
-// `totals` say which order it is, since an old one and a new one may both be in force that day.
+// A `by_count` order is in force on a day when it lists no amount for that many covered children.
+// Its `totals` are given, since an old order and a new one may both be in force that day.
 pub data MissingAmount { totals: List<Amount>, day: Date, children: Int }
 
 pub MissingAmount is Shown {
@@ -105,6 +105,13 @@ fn Child.is_supported_on(self, day: Date) -> Bool {
     and (@support_starts is none or @support_starts is some(start) and start <= day)
 }
 
+fn Order.applies_to(self, child: Child) -> Bool {
+  match @monthly {
+    :per_child(amounts) => amounts.has(child.name)
+    :by_count(_) | :undivided(_) => @covers?.has(child.name) else true
+  }
+}
+
 // The orders may be listed in any sequence.
 pub fn in_force(orders: [Order], day: Date) -> read Order? {
   claim identical(result, governing(orders, day))
@@ -124,7 +131,7 @@ fn monthly_amount(orders: [Order], children: [Child], day: Date) -> Amount {
   claim if succeeds { result.units == cents_on(orders, children, day) }
 
   order = in_force(orders, day) else return 0
-  count = children.count(child => child.is_supported_on(day))
+  count = children.count(child => child.is_supported_on(day) and order.applies_to(child))
   if count == 0 { return 0 }
 
   match order.monthly {

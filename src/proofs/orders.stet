@@ -3,14 +3,14 @@ part of orders
 
 // Which order governs when a history is cut at the date of `bridge`, and continued with another.
 pub proof fn spliced(before: [Order], after: [Order], bridge: Order, day: Date) {
-  require governing(after, bridge.from) is some(first) and identical(first.monthly, bridge.monthly)
+  require governing(after, bridge.from) is some(first)
+    and identical(bridge, Order { ..first, from: bridge.from })
 
   spec kept = before.filter(order => order.from < bridge.from)
   spec later = after.filter(order => order.from > bridge.from)
-  claim identical(
-    governing(kept + [bridge] + later, day)?.monthly,
-    governing(if day < bridge.from { before } else { after }, day)?.monthly,
-  )
+  spec found = governing(kept + [bridge] + later, day)
+  spec wanted = governing(if day < bridge.from { before } else { after }, day)
+  claim identical(found?.monthly, wanted?.monthly) and found?.covers == wanted?.covers
 
   joined(kept + [bridge], later, day)
   joined(kept, [bridge], day)
