@@ -66,5 +66,7 @@ pub type Deduction = recovery.Deduction
 
 // Why a case is refused
 pub type Problem = cases.Problem
+pub type OrderId = cases.OrderId
+pub type OrderList = cases.OrderList
 pub type MissingAmount = orders.MissingAmount
 pub type TooLarge = money.TooLarge

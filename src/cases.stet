@@ -48,12 +48,29 @@ pub data Case is Json {
   rules: Rules,
 }
 
+pub type OrderList = old_orders | new_orders
+
+// Says which order a refusal is about. An old order and a new one may have the same date.
+pub data OrderId { list: OrderList, from: Date }
+
+pub OrderId is Shown {
+  fn text(self) -> LogLine {
+    match @list {
+      :old_orders => "the old order of {@from}"
+      :new_orders => "the new order of {@from}"
+    }
+  }
+}
+
 pub type Problem =
   | no_children
   | repeated_child(Text)
   | support_ends_before_start(Text)
   | unknown_child(Text)
   | orders_on_same_date(Date)
+  | empty_covers(OrderId)
+  | repeated_in_covers(order: OrderId, child: Text)
+  | covers_on_per_child(OrderId)
   | repeated_id(Text)
   | after_statement(Text)
   | waiver_after_statement
@@ -66,6 +83,9 @@ pub Problem is Shown {
       :support_ends_before_start(name) => "support for {name} ends before it starts"
       :unknown_child(name) => "an order names {name}, who isn't one of the children"
       :orders_on_same_date(date) => "two old orders, or two new orders, start on {date}"
+      :empty_covers(order) => "{order} covers no children"
+      :repeated_in_covers(order, child) => "{order} names {child} twice in covers"
+      :covers_on_per_child(order) => "{order} is per_child, so it can't have covers"
       :repeated_id(id) => "two payments or expenses have the id {id}"
       :after_statement(id) => "{id} is dated after the statement's last month"
       :waiver_after_statement => "no_extra_interest_through is after the statement's last month"
@@ -107,13 +127,22 @@ spec fn children_are_consistent(children: [Child]) -> Bool {
 
 spec fn orders_are_consistent(history: [Order], names: [Text]) -> Bool {
   every at, order in history {
-    names_only(order, names) and every earlier in 0..at { history[earlier].from != order.from }
+    names_only(order, names)
+      and covers_is_consistent(order, names)
+      and every earlier in 0..at { history[earlier].from != order.from }
   }
 }
 
 spec fn names_only(order: Order, names: [Text]) -> Bool {
   :per_child(amounts) = order.monthly else return true
   every name, _ in amounts { names.has(name) }
+}
+
+spec fn covers_is_consistent(order: Order, names: [Text]) -> Bool {
+  covered = order.covers else return true
+  order.monthly is not :per_child(_) and covered.size > 0 and every at, name in covered {
+    names.has(name) and every earlier in 0..at { covered[earlier] != name }
+  }
 }
 
 spec fn receipts_are_consistent(receipts: [Receipt], through: YearMonth) -> Bool {
@@ -149,8 +178,8 @@ pub fn Case.validate(self) fails Problem {
     }
   }
 
-  validate_orders(@old_orders, names)
-  validate_orders(@new_orders, names)
+  validate_orders(@old_orders, :old_orders, names)
+  validate_orders(@new_orders, :new_orders, names)
 
   var ids = Set<Text>()
   for at, receipt in @receipts() {
@@ -163,7 +192,7 @@ pub fn Case.validate(self) fails Problem {
   }
 }
 
-fn validate_orders(history: [Order], names: Set<Text>) {
+fn validate_orders(history: [Order], list: OrderList, names: Set<Text>) {
   claim succeeds == orders_are_consistent(history, names.keys())
 
   var dates = Set<Date>()
@@ -177,6 +206,20 @@ fn validate_orders(history: [Order], names: Set<Text>) {
         if not names.has(name) { fail Problem.unknown_child(name) }
       }
     }
+
+    validate_covers(order, OrderId { list, from: order.from }, names)
+  }
+}
+
+fn validate_covers(order: Order, id: OrderId, names: Set<Text>) {
+  claim succeeds == covers_is_consistent(order, names.keys())
+
+  covered = order.covers else return
+  if order.monthly is :per_child(_) { fail Problem.covers_on_per_child(id) }
+  if covered.is_empty() { fail Problem.empty_covers(id) }
+  for at, name in covered {
+    if not names.has(name) { fail Problem.unknown_child(name) }
+    if covered[..at].has(name) { fail Problem.repeated_in_covers(id, name) }
   }
 }
 

@@ -1,6 +1,6 @@
 // Tests whom an order covers, from a whole case to its result.
 import json
-import ./cases { Case }
+import ./cases { Case, OrderId }
 import ./ledger { Balance }
 import ./money { Amount }
 import ./orders { Child, Order }
@@ -91,6 +91,34 @@ test "an earlier order doesn't come back when a later one has no child left" {
   case.old_orders.push(order_for("Ben", "2025-12-01", 200))
   expect recalculate(case).months.map(row => row.original.support)
     == [0, 500, 500, 500, 0, 0, 0, 0, 0]
+}
+
+test "a faulty list of covered children is refused, on an old order or a new one" {
+  is_old = each(true, false)
+  id = if is_old {
+    OrderId { list: :old_orders, from: date("2026-01-01") }
+  } else {
+    OrderId { list: :new_orders, from: date("2026-02-01") }
+  }
+
+  var case = new_child()
+  expect recalculate(covering(case, id, [])) fails :empty_covers(id)
+  expect recalculate(covering(case, id, ["Ana", "Ana"])) fails :repeated_in_covers(id, "Ana")
+  expect recalculate(covering(case, id, ["Ana", "Ben", "Ana"])) fails :repeated_in_covers(id, "Ana")
+  expect recalculate(covering(case, id, ["Zed"])) fails :unknown_child("Zed")
+
+  edit order = if is_old { case.old_orders[0] } else { case.new_orders[0] }
+  order.monthly = :per_child(Map.of_pairs([("Ana", 500)]))
+  expect recalculate(covering(case, id, ["Ana"])) fails :covers_on_per_child(id)
+}
+
+fn covering(take case: Case, id: OrderId, take names: List<Text>) -> Case {
+  match id.list {
+    :old_orders => case.old_orders[0].covers = names
+    :new_orders => case.new_orders[0].covers = names
+  }
+
+  case
 }
 
 // The generated case, in which each order names its children, and has no amount to spare.

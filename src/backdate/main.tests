@@ -5,6 +5,7 @@ const decrease: Str = embed "../../examples/decrease.json"
 const decrease_report: Str = embed "../../examples/decrease.txt"
 const increase: Str = embed "../../examples/increase.json"
 const increase_report: Str = embed "../../examples/increase.txt"
+const new_child: Str = embed "../../examples/new_child.json"
 
 fn with_tool(scene: fn()) {
   scenarios.run(main, autostart: false, files: [("case.json", decrease)], scene)
@@ -48,8 +49,8 @@ test "a file that can't be read exits with 2" with scenarios {
   })
 }
 
-fn expect_refusal(from: Str, to: Str, message: Str) {
-  expect run_command("", input: decrease.replace(from, to))
+fn expect_refusal(from: Str, to: Str, message: Str, case: Str = decrease) {
+  expect run_command("", input: case.replace(from, to))
     == CommandResult { exit_code: 1, stderr: "backdate: {message}\n" }
 }
 
@@ -78,5 +79,29 @@ test "a faulty case exits with 1, says why and prints no figures" with scenarios
       "by_count [600.00] has no amount for a child count of 2, which is needed on 2026-05-01",
     )
     expect_refusal("600, 900", "600, 1000000000000000", "a total is above 1,000,000,000,000,000.00")
+  })
+}
+
+test "a faulty list of covered children exits with 1, and says why" with scenarios {
+  with_tool(() => {
+    expect_refusal(`["Ana"]`, "[]", "the old order of 2026-01-01 covers no children", new_child)
+    expect_refusal(
+      `["Ana"]`,
+      `["Ana", "Ana"]`,
+      "the old order of 2026-01-01 names Ana twice in covers",
+      new_child,
+    )
+    expect_refusal(
+      `["Ana"]`,
+      `["Zed"]`,
+      "an order names Zed, who isn't one of the children",
+      new_child,
+    )
+    expect_refusal(
+      `"undivided": 500`,
+      `"per_child": {"Ana": 500}`,
+      "the old order of 2026-01-01 is per_child, so it can't have covers",
+      new_child,
+    )
   })
 }
