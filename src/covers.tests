@@ -93,6 +93,20 @@ test "an earlier order doesn't come back when a later one has no child left" {
     == [0, 500, 500, 500, 0, 0, 0, 0, 0]
 }
 
+test "an order without covers is for a child whose support has no start" {
+  var case = new_child()
+  case.old_orders[0].covers = none
+  case.children[1].support_starts = none
+  expect new_account(case).closing == Balance { arrears: 2300, interest: 24.50 }
+}
+
+test "an order may cover a child whose support starts after it" {
+  var case = new_child()
+  case.new_orders[0].from = date("2026-01-31")
+  case.new_orders[0].covers = ["Ana", "Ben"]
+  expect recalculate(case).months == recalculate(new_child()).months
+}
+
 test "a faulty list of covered children is refused, on an old order or a new one" {
   is_old = each(true, false)
   id = if is_old {

@@ -105,3 +105,22 @@ test "a faulty list of covered children exits with 1, and says why" with scenari
     )
   })
 }
+
+test "an order that may not cover a later child exits with 1, and says what to give"
+    with scenarios {
+  with_tool(() => {
+    advice = "so give `covers` to say whom that order is for"
+    expect_refusal(
+      `, "covers": ["Ana"]`,
+      "",
+      "support for Ben starts after the old order of 2026-01-01, {advice}",
+      new_child,
+    )
+    expect_refusal(
+      `"from": "2026-02-01"`,
+      `"from": "2026-01-31"`,
+      "support for Ben starts after the new order of 2026-01-31, {advice}",
+      new_child,
+    )
+  })
+}
