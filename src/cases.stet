@@ -71,6 +71,7 @@ pub type Problem =
   | empty_covers(OrderId)
   | repeated_in_covers(order: OrderId, child: Text)
   | covers_on_per_child(OrderId)
+  | missing_covers(order: OrderId, child: Text)
   | repeated_id(Text)
   | after_statement(Text)
   | waiver_after_statement
@@ -86,6 +87,9 @@ pub Problem is Shown {
       :empty_covers(order) => "{order} covers no children"
       :repeated_in_covers(order, child) => "{order} names {child} twice in covers"
       :covers_on_per_child(order) => "{order} is per_child, so it can't have covers"
+      :missing_covers(order, child) => {
+        "support for {child} starts after {order}, so give `covers` to say whom that order is for"
+      }
       :repeated_id(id) => "two payments or expenses have the id {id}"
       :after_statement(id) => "{id} is dated after the statement's last month"
       :waiver_after_statement => "no_extra_interest_through is after the statement's last month"
@@ -116,6 +120,8 @@ pub spec fn Case.is_consistent(self) -> Bool {
     and orders_are_consistent(@old_orders, names)
     and orders_are_consistent(@new_orders, names)
     and receipts_are_consistent(@receipts(), @through)
+    and settles_who_is_covered(@old_orders, @children)
+    and settles_who_is_covered(@new_orders, @children)
 }
 
 spec fn children_are_consistent(children: [Child]) -> Bool {
@@ -142,6 +148,15 @@ spec fn covers_is_consistent(order: Order, names: [Text]) -> Bool {
   covered = order.covers else return true
   order.monthly is not :per_child(_) and covered.size > 0 and every at, name in covered {
     names.has(name) and every earlier in 0..at { covered[earlier] != name }
+  }
+}
+
+// Each order names its children, unless no child's support starts after its date.
+spec fn settles_who_is_covered(history: [Order], children: [Child]) -> Bool {
+  every order in history {
+    order.monthly is :per_child(_)
+      or order.covers is not none
+      or every child in children { (child.support_starts else order.from) <= order.from }
   }
 }
 

@@ -1,6 +1,7 @@
 // Tests whom an order covers, from a whole case to its result.
 import json
-import ./cases { Case, OrderId }
+import time { Date }
+import ./cases { Case, OrderId, Problem }
 import ./ledger { Balance }
 import ./money { Amount }
 import ./orders { Child, Order }
@@ -188,4 +189,28 @@ test "a child whom only the new orders cover leaves the old account and earlier 
   effective = before.effective_date.year_month()
   expect after.months.filter(row => row.month < effective)
     == before.months.filter(row => row.month < effective)
+}
+
+test "whether an order covers a later child is never guessed" (sketch: Sketch, is_old: Bool) {
+  var case = sketch.to_case()
+  edit history = if is_old { case.old_orders[..] } else { case.new_orders[..] }
+  var doubts = List<(Date, Text)>()
+  for edit order in history {
+    order.covers = none
+    if order.monthly is :per_child(_) { continue }
+    for child in sketch.to_case().children {
+      if child.support_starts is some(start) and start > order.from {
+        doubts.push((order.from, child.name))
+      }
+    }
+  }
+
+  _ = recalculate(case) catch Problem(problem) {
+    expect problem is :missing_covers(order, child)
+      and (order.list == :old_orders) == is_old
+      and doubts.has((order.from, child))
+    return
+  }
+
+  expect doubts == []
 }

@@ -60,6 +60,7 @@ test "when a child joins, a refusal points to the old order that lacks an amount
   joins = date("2026-03-01")
   case.children.push(Child { name: "Ben", support_starts: joins, support_ends: date("2044-02-29") })
   case.old_orders[0].monthly = :by_count([450])
+  case.old_orders[0].covers = ["Ana", "Ben"]
   case.new_orders[0].monthly = :by_count([500, 800])
   expect refusal(case)
     == "by_count [450.00] has no amount for a child count of 2, which is needed on 2026-03-01"

@@ -94,13 +94,14 @@ fn Sketch.to_children(self) -> List<Child> {
 }
 
 fn Sketch.to_orders(self, sketches: [OrderSketch]) -> List<Order> {
+  children = @to_children()
   var history = List<Order>()
   for sketch in sketches {
     from = @day(sketch.from)
     if history.any(order => order.from == from) { continue }
 
     var shares = Map<Text, Amount>()
-    for at, child in @to_children() {
+    for at, child in children {
       if not sketch.left_out[at] { shares[child.name] = cents(sketch.amounts[at]) }
     }
 
@@ -110,8 +111,16 @@ fn Sketch.to_orders(self, sketches: [OrderSketch]) -> List<Order> {
       :undivided => :undivided(cents(sketch.amounts[0]))
     }
 
-    has_covers = sketch.has_covers and sketch.kind != :per_child and shares.size > 0
-    covers: List<Text>? = if has_covers { shares.keys().reversed() } else { none }
+    covers: List<Text>? = if sketch.kind == :per_child {
+      none
+    } else if sketch.has_covers and shares.size > 0 {
+      shares.keys().reversed()
+    } else if children.any(child => (child.support_starts else from) > from) {
+      children.map(child => child.name)
+    } else {
+      none
+    }
+
     history.push(Order { from, monthly, covers })
   }
 
