@@ -205,6 +205,9 @@ pub fn Case.validate(self) fails Problem {
     ids.add(receipt.id)
     if receipt.date.year_month() > @through { fail Problem.after_statement(receipt.id) }
   }
+
+  require_covers(@old_orders, :old_orders, @children)
+  require_covers(@new_orders, :new_orders, @children)
 }
 
 fn validate_orders(history: [Order], list: OrderList, names: Set<Text>) {
@@ -235,6 +238,21 @@ fn validate_covers(order: Order, id: OrderId, names: Set<Text>) {
   for at, name in covered {
     if not names.has(name) { fail Problem.unknown_child(name) }
     if covered[..at].has(name) { fail Problem.repeated_in_covers(id, name) }
+  }
+}
+
+// An order may or may not be for a child whose support starts after it, and a wrong guess would
+// charge a parent too much or too little.
+fn require_covers(history: [Order], list: OrderList, children: [Child]) {
+  claim succeeds == settles_who_is_covered(history, children)
+
+  for order in history {
+    if order.monthly is :per_child(_) or order.covers is not none { continue }
+    for child in children {
+      if child.support_starts is some(start) and start > order.from {
+        fail Problem.missing_covers(OrderId { list, from: order.from }, child.name)
+      }
+    }
   }
 }
 

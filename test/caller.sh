@@ -13,7 +13,7 @@ cp "$library/examples/decrease.json" src/
 
 cat > src/main.stet <<'END'
 import json
-import court/backdate { Case, CatchUpRules, Entry, Problem, recalculate }
+import court/backdate { Case, CatchUpRules, Entry, OrderId, Problem, recalculate }
 
 const decrease: Str = embed "decrease.json"
 
@@ -42,6 +42,18 @@ fn main() {
 
   case.payments.push(Entry { id: "may", date: case.filed, amount: 1 })
   print_schedule(case)
+
+  // A caller can tell which order needs `covers`, and give it.
+  case = json.decode_strict<Case>(decrease)
+  case.children[1].support_starts = case.filed
+  _ = recalculate(case) catch Problem(problem) {
+    if problem is :missing_covers(OrderId { list: :old_orders, from }, child) {
+      Console.print("is {child} covered from {from}?")
+    }
+  }
+
+  case.old_orders[0].covers = ["Ana"]
+  Console.print("{recalculate(case).months[2].original.support} was due in July")
 }
 END
 
@@ -54,4 +66,6 @@ deduct 145.25
 add 400.00
 add 204.50
 refused: two payments or expenses have the id may
+is Ben covered from 2026-05-01?
+600.00 was due in July
 END
