@@ -105,12 +105,7 @@ fn Child.is_supported_on(self, day: Date) -> Bool {
     and (@support_starts is none or @support_starts is some(start) and start <= day)
 }
 
-fn Order.applies_to(self, child: Child) -> Bool {
-  match @monthly {
-    :per_child(amounts) => amounts.has(child.name)
-    :by_count(_) | :undivided(_) => @covers?.has(child.name) else true
-  }
-}
+fn Child.is_covered_by(self, order: Order) -> Bool { order.covers?.has(@name) else true }
 
 // The orders may be listed in any sequence.
 pub fn in_force(orders: [Order], day: Date) -> read Order? {
@@ -131,10 +126,9 @@ fn monthly_amount(orders: [Order], children: [Child], day: Date) -> Amount {
   claim if succeeds { result.units == cents_on(orders, children, day) }
 
   order = in_force(orders, day) else return 0
-  count = children.count(child => child.is_supported_on(day) and order.applies_to(child))
-  if count == 0 { return 0 }
-
+  count = children.count(child => child.is_supported_on(day) and child.is_covered_by(order))
   match order.monthly {
+    :undivided(_) | :by_count(_) if count == 0 => 0
     :undivided(total) => total
     :by_count(totals) => totals.get(count - 1)
       else fail MissingAmount { totals, day, children: count }
