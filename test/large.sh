@@ -35,3 +35,10 @@ tail -n 1 out | grep -qF "0.36 can't be recovered"
 
 make_case 100000 2 0002-12 0 | "$PROGRAM" --json > out
 grep -qF '"remaining":{"arrears":0.00,"interest":0.00,"credit":0.00}' out
+
+# Ben's support lasts for the whole calendar, but the orders cover only Ana, whose support ends in
+# 4999. So 4,998 years were overpaid by 1,200, and the 5,000 after them by 4,800.
+make_case 300 9999 9999-12 6 | sed \
+  -e 's/"support_ends": "9999-12-31"/"support_ends": "4999-12-31"}, {"name": "Ben", &/' \
+  -e 's/"monthly"/"covers": ["Ana"], &/' | "$PROGRAM" > out
+grep -qF "New order: a credit of 29,997,600.00" out
