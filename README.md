@@ -34,19 +34,27 @@ pub fn print_differences(case_json: Str) {
 
 ## A case
 
-See examples/ for two whole cases. A field marked `?` may be left out.
+See examples/ for three whole cases. A field marked `?` may be left out.
 
 | Field | Holds |
 |-|-|
 | `children` | Each child's `name`, `support_ends` (the last day it's due) and `support_starts?` |
-| `old_orders`, `new_orders` | Each order's `from` date and `monthly` amount: `{"per_child": {"Ana": 250}}`, `{"by_count": [600, 900]}` (for one child, two, …) or `{"undivided": 500}` |
+| `old_orders`, `new_orders` | Each order's `from` date and `monthly` amount: `{"per_child": {"Ana": 250}}`, `{"by_count": [600, 900]}` (for one child, two, …) or `{"undivided": 500}`. The last two may have `covers?`, below |
 | `filed` | The date when the change was applied for |
 | `payments?`, `direct_expenses?` | Each one's `id`, `date` and `amount`. List only approved expenses, which count as support paid |
 | `through` | The statement's last month. The schedule starts in the next |
 | `rules` | The local rules, below |
 
-An `undivided` or `by_count` order covers every child in the case. If the new order adds a child whom
-the old one didn't cover, give the old one as `per_child`.
+An `undivided` or `by_count` order, old or new, counts only the children that its `covers` names, and
+charges nothing on a day when none of them is supported. So when a new order adds a child, say whom
+the old one was for, as examples/new_child.json does:
+
+    {"from": "2026-01-01", "monthly": {"undivided": 500}, "covers": ["Ana"]}
+
+Without `covers`, an order covers every child. But if a child's `support_starts` is after the order's
+`from`, the case is refused until that order has `covers`. **An order without it is taken to cover any
+child who has no `support_starts`, even one whom the court added later,** and there's no warning. The
+same goes for a child whose `support_starts` is on or before the order's date.
 
 | Rule | Says |
 |-|-|
@@ -58,13 +66,14 @@ the old one didn't cover, give the old one as `per_child`.
 | `catch_up` | The most `months` to take, and a fixed `installment?`. Without one, it's the smallest that clears the debt in time |
 | `recovery` | The `months` to spread a credit over, and the `protected_minimum`, which may make it take longer |
 
-NOTES.md has the open questions, and the details of rounding and timing.
+NOTES.md has the details of rounding, timing and refusals.
 
 ## What's proved
 
-The claims are on `recalculate`, in src/recalculation.stet. It never panics or loops forever, so every
-case gets a result or a refusal. It objects to a case's facts exactly when they have one of the faults
-that NOTES.md lists, such as a repeated id. Whenever it returns a result, all of this holds.
+The main claims are on `recalculate`, in src/recalculation.stet. It never panics or loops forever, so
+every case gets a result or a refusal. It objects to a case's facts exactly when they have one of the
+faults that NOTES.md lists, such as a repeated id, or a `covers` that's faulty or missing where it's
+needed. Whenever it returns a result, all of this holds.
 
 **The change**
 - It takes effect on the first day that both the new orders and the local rules allow, and no later.
@@ -73,6 +82,12 @@ that NOTES.md lists, such as a repeated id. Whenever it returns a result, all of
   uses the new orders from then on. Under `whole_month`, only the 1st counts.
 - In every month before the one with the effective date, the two accounts are identical.
 - Both start empty and run month by month to `through`. No month with support is left out.
+
+**Whom an order covers**
+- A child whom an order doesn't cover never changes what it charges, in either account or in the
+  schedule, and even if the local rules have moved its date.
+- Adding a child whom no old order covers changes no month's support in the old account, nor in a
+  month before the effective date. That the balances then stay the same too is only tested.
 
 **Payments and balances, in both accounts**
 - Every payment and expense is applied exactly once, in full, in its own month. They're applied by
@@ -117,6 +132,7 @@ that NOTES.md lists, such as a repeated id. Whenever it returns a result, all of
 
 - That consistent cases get a result, that a missing `by_count` amount or too large a total is
   refused, and which reason a refusal gives.
+- That a child whom an order doesn't cover never gets it refused for a missing amount.
 - That a parent who follows the schedule gets a later statement with the balance that it promised.
 - That less support never leaves the paying parent owing more, nor more support less.
 - Each row's `difference()`, the JSON, the printed report and the exit codes.
