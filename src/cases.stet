@@ -341,18 +341,9 @@ pub proof fn added_child_leaves_the_past(case: Case, larger: Case, at: Size, mon
   prove every day: Date {
     cents_on(larger.old_orders, larger.children, day)
       == cents_on(case.old_orders, case.children, day)
-  } by {
-    if orders.governing(case.old_orders, day) is some(order) {
-      orders.ignores_child(
-        order,
-        larger.children[..at],
-        larger.children[at],
-        larger.children[at + 1..],
-        day,
-      )
-    }
   }
 
+  // Before the effective date, each case's new account charges what its old one does.
   earlier_support_stands(case, month)
   earlier_support_stands(larger, month)
 }
