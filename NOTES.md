@@ -5,16 +5,26 @@
 2. Every payment is applied exactly once, and in full.
 3. A payment goes to debts in the supplied order of priority.
 4. Recovering an overpayment never takes a future month's support below the protected minimum.
-5. No money appears or vanishes: the balance is the support and interest charged, less what was paid.
+5. No money appears or vanishes: the balance is any opening balance, counted exactly once, plus the
+   support and interest charged, less what was paid.
 6. Nobody is in arrears, or charged interest, while they hold a credit.
 7. A schedule never collects more than is owed, or gives back more than was overpaid.
 8. A child whom an order doesn't cover never changes what that order charges.
 9. Adding a child whom only the new orders cover changes nothing in the old account, nor any month
    before the effective date.
+10. Starting partway loses nothing. Replace an accepted case's history, up to the end of any month
+    before both the effective date's month and `through`, with that month's closing balance: every
+    later month and the schedule stay the same.
+11. `certified_balances` never changes a month or the schedule.
 
 ## Other rules
-- The account starts empty, in the month of the first order or payment. There's no opening balance,
-  so earlier arrears have to be given as the orders and payments that led to them.
+- Without an `opening_balance`, the account starts empty, in the month of the first order or payment.
+- With one, both accounts open with it in the next month, even if nothing is due then. No month up to
+  its own is worked out, so a `by_count` order needs no amount for those. Its arrears bear interest
+  from the first month, and it's treated like any balance carried forward.
+- Each of `certified_balances` is compared with the old account at the end of its month, or with
+  nothing owed if the statement starts later. They agree only if arrears, interest and credit each
+  match. The gap is the certified net balance less the calculated one, and is never a refusal.
 - `months_before_filing` reaches back to the same day of the month as the filing, or to the last day
   of a month that's too short to have it.
 - An order that reaches further back than the local rules permit takes effect on the earliest
@@ -47,6 +57,13 @@
 - A case is refused if an `undivided` or `by_count` order has no `covers`, and a child's
   `support_starts` is after that order's own `from`. That holds even if the order is never in force,
   or the local rules move its date. The refusal names the first such order and child, old orders first.
+- A case is refused if its opening balance's month isn't before `through`, or if the effective date, a
+  payment or an expense is in or before that month. The effective date is reported ahead of a payment,
+  since the earlier balance that it calls for may need that payment.
+- A case is refused if one of `certified_balances` is after `through`, is in or before the opening
+  balance's month, or repeats a month.
+- A certified balance of either kind can't have both a credit and a debt. Like a negative amount,
+  that's refused as the case is read.
 - A `by_count` order is refused if a month that's worked out needs an amount that it doesn't list.
   That includes all of `catch_up.months`, even if the debt is paid sooner.
 - Amounts can't be negative, so leave out a payment that bounced. An amount or a balance above
