@@ -33,6 +33,7 @@ pub type Order = orders.Order
 pub type NewOrders = cases.NewOrders
 pub type Terms = orders.Terms
 pub type Entry = cases.Entry
+pub type CertifiedBalance = cases.CertifiedBalance
 
 // The local rules
 pub type Rules = cases.Rules

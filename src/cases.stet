@@ -5,13 +5,28 @@ import json { Json }
 import time { Date, YearMonth }
 import ./allocation { Priority }
 import ./catch_up
-import ./ledger { Rate, Receipt, Source }
+import ./ledger { Balance, Rate, Receipt, Source }
 import ./money { Amount }
 import ./orders { cents_on, Child, Order, prorated, Proration }
 import ./recovery
 
 // A payment, or an approved direct expense.
 pub data Entry { id: Text, date: Date, amount: Amount }
+
+// What the support agency says stood at the end of a month.
+pub data CertifiedBalance {
+  month: YearMonth,
+  arrears: Amount = 0,
+  interest: Amount = 0,
+  credit: Amount = 0,
+} where credit == 0 or (arrears == 0 and interest == 0), "can't have both a credit and a debt"
+
+pub fn CertifiedBalance.balance(self) -> Balance {
+  // Other claims are stated in terms of this function, so it's pinned down here.
+  claim result.arrears == @arrears and result.interest == @interest and result.credit == @credit
+
+  Balance { arrears: @arrears, interest: @interest, credit: @credit }
+}
 
 pub type MonthsBack = Int where it >= 0
 
@@ -41,7 +56,8 @@ pub data Case is Json {
   children: List<Child>,
   old_orders: List<Order>,
   new_orders: NewOrders,  // These replace the old orders from the effective date on.
-  filed: Date,            // When the change was applied for.
+  filed: Date,  // When the change was applied for.
+  opening_balance: CertifiedBalance? = none,  // It stands for every month up to its own.
   payments: List<Entry> = [],
   direct_expenses: List<Entry> = [],
   through: YearMonth,  // The statement's last month. Later months are the future.
@@ -75,6 +91,9 @@ pub type Problem =
   | repeated_id(Text)
   | after_statement(Text)
   | waiver_after_statement
+  | opening_not_before_through(YearMonth)
+  | change_before_opening(effective_date: Date, opening: YearMonth)
+  | receipt_before_opening(Text)
 
 pub Problem is Shown {
   fn text(self) -> LogLine {
@@ -93,6 +112,15 @@ pub Problem is Shown {
       :repeated_id(id) => "two payments or expenses have the id {id}"
       :after_statement(id) => "{id} is dated after the statement's last month"
       :waiver_after_statement => "no_extra_interest_through is after the statement's last month"
+      :opening_not_before_through(month) => {
+        "the opening balance is for {month}, which isn't before the statement's last month"
+      }
+      :change_before_opening(date, month) => {
+        "the change takes effect on {date}, so an earlier balance is needed than that of {month}"
+      }
+      :receipt_before_opening(id) => {
+        "{id} is dated in or before the opening balance's month, so it would count twice"
+      }
     }
   }
 }
@@ -122,6 +150,7 @@ pub spec fn Case.is_consistent(self) -> Bool {
     and receipts_are_consistent(@receipts(), @through)
     and settles_who_is_covered(@old_orders, @children)
     and settles_who_is_covered(@new_orders, @children)
+    and @opening_comes_first()
 }
 
 spec fn children_are_consistent(children: [Child]) -> Bool {
@@ -167,6 +196,14 @@ spec fn receipts_are_consistent(receipts: [Receipt], through: YearMonth) -> Bool
   }
 }
 
+// An opening balance's month is over before the statement's last month, the change and any receipt.
+spec fn Case.opening_comes_first(self) -> Bool {
+  opening = @opening_balance else return true
+  opening.month < @through
+    and not @is_changed_on(opening.month.last_day())
+    and every receipt in @receipts() { opening.month < receipt.date.year_month() }
+}
+
 // Fails if the facts are ambiguous or contradict each other.
 pub fn Case.validate(self) fails Problem {
   claim succeeds == @is_consistent()
@@ -208,6 +245,21 @@ pub fn Case.validate(self) fails Problem {
 
   require_covers(@old_orders, :old_orders, @children)
   require_covers(@new_orders, :new_orders, @children)
+  @validate_opening()
+}
+
+fn Case.validate_opening(self) {
+  claim succeeds == @opening_comes_first()
+
+  month = @opening_balance?.month else return
+  if month >= @through { fail Problem.opening_not_before_through(month) }
+
+  // This comes before the receipts, since an earlier balance may need them.
+  effective = @effective_date()
+  if effective.year_month() <= month { fail Problem.change_before_opening(effective, month) }
+  for receipt in @receipts() {
+    if receipt.date.year_month() <= month { fail Problem.receipt_before_opening(receipt.id) }
+  }
 }
 
 fn validate_orders(history: [Order], list: OrderList, names: Set<Text>) {

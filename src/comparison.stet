@@ -37,11 +37,13 @@ pub spec fn Row.charges_interest(self, rules: Rules) -> Bool {
       == if is_waived { min(full, @original.interest_charged.units) } else { full }
 }
 
-// The account starts empty, and each month opens with the balance that the last one closed with.
-pub spec fn is_chained(rows: [Row]) -> Bool {
+// Both accounts start with the opening balance, or else empty. Each later month opens with the
+// balance that the last one closed with.
+pub spec fn is_chained(rows: [Row], case: Case) -> Bool {
+  start = case.opening_balance?.balance() else Balance {}
   every at, row in rows {
     if at == 0 {
-      row.original.opening == Balance {} and row.revised.opening == Balance {}
+      row.original.opening == start and row.revised.opening == start
     } else {
       row.original.opening == rows[at - 1].original.closing
         and row.revised.opening == rows[at - 1].revised.closing
@@ -49,8 +51,10 @@ pub spec fn is_chained(rows: [Row]) -> Bool {
   }
 }
 
-// No support is due before this month, in either account.
-pub spec fn is_early_enough(first: YearMonth, case: Case) -> Bool {
+// This month is the one after the opening balance's. Without one, no support is due before it in
+// either account.
+pub spec fn is_start(first: YearMonth, case: Case) -> Bool {
+  if case.opening_balance is some(opening) { return opening.month.months_until(first) == 1 }
   every month: YearMonth {
     if month < first {
       case.old_support(month) == 0 and case.revised_support(month) == 0
@@ -58,11 +62,20 @@ pub spec fn is_early_enough(first: YearMonth, case: Case) -> Bool {
   }
 }
 
-// The account starts with the first order or receipt.
+// The account starts straight after the opening balance, or else with the first order or receipt.
 fn first_month(case: Case, receipts: [Receipt]) -> YearMonth {
+  proved require if case.opening_balance is some(opening) {
+    opening.month < case.through
+      and every receipt in receipts { opening.month < receipt.date.year_month() }
+  }
+
   claim result <= case.through
   claim every receipt in receipts { result <= receipt.date.year_month() }
-  claim is_early_enough(result, case)
+  claim is_start(result, case)
+
+  if case.opening_balance is some(opening) {
+    return opening.month.plus_months(1) else panic("the statement's last month is still to come")
+  }
 
   var first = min(case.through, case.effective_date().year_month())
   for order in case.old_orders { first = min(first, order.from.year_month()) }
@@ -106,7 +119,7 @@ pub fn compare(case: Case) -> List<Row> {
   claim (fails cases.Problem) == not case.is_consistent()
   claim if succeeds { result.last() is some(last) and last.month == case.through }
   claim if succeeds {
-    result.first() is some(first) and is_early_enough(first.month, case)
+    result.first() is some(first) and is_start(first.month, case)
   }
 
   claim if succeeds {
@@ -129,7 +142,7 @@ pub fn compare(case: Case) -> List<Row> {
     }
   }
 
-  claim if succeeds { is_chained(result) and is_dated(result) }
+  claim if succeeds { is_chained(result, case) and is_dated(result) }
   claim if succeeds { is_in_sequence(result, case.receipts()) }
 
   case.validate()
@@ -138,13 +151,14 @@ pub fn compare(case: Case) -> List<Row> {
   effective_month = case.effective_date().year_month()
   revised_orders = case.revised_orders()
   receipts = case.receipts().sorted_by(receipt => receipt.date)
+  start = case.opening_balance?.balance() else Balance {}
 
   var rows = List<Row>(), month = first_month(case, receipts), applied = 0
-  var original_balance = Balance {}, revised_balance = Balance {}
+  var original_balance = start, revised_balance = start
   loop {
     decreases month.months_until(case.through)
     invariant month <= case.through and 0 <= applied <= receipts.size
-    invariant is_early_enough(rows.first()?.month else month, case)
+    invariant is_start(rows.first()?.month else month, case)
     invariant if month <= effective_month { revised_balance == original_balance }
     invariant rows.flat_map(row => row.revised.receipts()) == receipts[..applied]
     invariant every row in rows {
@@ -154,11 +168,11 @@ pub fn compare(case: Case) -> List<Row> {
     invariant every row in rows { row.is_sound(rules.priority) }
     invariant every row in rows { row.charges_support(case) }
     invariant every row in rows { row.charges_interest(rules) }
-    invariant is_chained(rows) and is_dated(rows)
+    invariant is_chained(rows, case) and is_dated(rows)
     invariant if rows.last() is some(last) { last.month.months_until(month) == 1 }
     invariant every receipt in receipts[applied..] { receipt.date.year_month() >= month }
-    invariant original_balance == (rows.last()?.original.closing else Balance {})
-    invariant revised_balance == (rows.last()?.revised.closing else Balance {})
+    invariant original_balance == (rows.last()?.original.closing else start)
+    invariant revised_balance == (rows.last()?.revised.closing else start)
 
     received = dated_up_to(month, receipts[applied..])
     old_support = support_for(month, case.old_orders, case.children, rules.proration)

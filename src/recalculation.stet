@@ -168,9 +168,10 @@ pub fn recalculate(case: Case) -> Recalculation {
     }
   }
 
-  // The statement leaves out no month with support, up to the last that was asked for.
+  // The statement starts straight after any opening balance. It leaves out no other month with
+  // support, up to the last that was asked for.
   claim if succeeds {
-    result.months.first() is some(first) and comparison.is_early_enough(first.month, case)
+    result.months.first() is some(first) and comparison.is_start(first.month, case)
   }
 
   claim if succeeds {
@@ -197,7 +198,7 @@ pub fn recalculate(case: Case) -> Recalculation {
   }
 
   claim if succeeds {
-    comparison.is_chained(result.months) and comparison.is_dated(result.months)
+    comparison.is_chained(result.months, case) and comparison.is_dated(result.months)
   }
 
   // Payments are applied by date. On one day they come before expenses, and each as it's listed.

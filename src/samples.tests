@@ -1,7 +1,9 @@
 // Helpers that the tests share.
+import json
 import time { Date, YearMonth }
 import ./cases { Case, Entry, Rules }
 import ./catch_up
+import ./ledger { Balance }
 import ./money { Amount }
 import ./orders { Child, Order }
 import ./recovery
@@ -15,6 +17,14 @@ pub fn flat_order(from: Str, amount: Amount) -> Order {
 }
 
 pub fn entry(id: Str, on: Str, amount: Amount) -> Entry { Entry { id, date: date(on), amount } }
+
+pub fn owing(arrears: Amount, interest: Amount) -> Balance { Balance { arrears, interest } }
+
+const opening_balance_json: Str = embed "../examples/opening_balance.json"
+
+// 1,000 of arrears and 250 of interest stood at the end of 2025. Support of 600 was paid from
+// January to April, with 200 more in February, and is lowered to 400 with effect from March.
+pub fn opened_in_debt() -> Case { json.decode_strict<Case>(opening_balance_json) }
 
 // Support of 500 was paid in full from January to June, and is changed with effect from March.
 pub fn changed_to(amount: Amount) -> Case {

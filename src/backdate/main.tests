@@ -6,6 +6,7 @@ const decrease_report: Str = embed "../../examples/decrease.txt"
 const increase: Str = embed "../../examples/increase.json"
 const increase_report: Str = embed "../../examples/increase.txt"
 const new_child: Str = embed "../../examples/new_child.json"
+const opening_balance: Str = embed "../../examples/opening_balance.json"
 
 fn with_tool(scene: fn()) {
   scenarios.run(main, autostart: false, files: [("case.json", decrease)], scene)
@@ -122,5 +123,43 @@ test "an order that may not cover a later child exits with 1, and says what to g
       "support for Ben starts after the new order of 2026-01-31, {advice}",
       new_child,
     )
+  })
+}
+
+test "a case that doesn't fit its opening balance exits with 1, and says why" with scenarios {
+  with_tool(() => {
+    expect_refusal(
+      "2026-01-05",
+      "2025-12-31",
+      `"p1" is dated in or before the opening balance's month, so it would count twice`,
+      opening_balance,
+    )
+    expect_refusal(
+      `"filed": "2026-03-01"`,
+      `"filed": "2025-12-31"`,
+      "the change takes effect on 2025-12-31, so an earlier balance is needed than that of 2025-12",
+      opening_balance.replace(`"from": "2026-03-01"`, `"from": "2025-10-01"`),
+    )
+    expect_refusal(
+      "2025-12",
+      "2026-04",
+      "the opening balance is for 2026-04, which isn't before the statement's last month",
+      opening_balance,
+    )
+  })
+}
+
+test "an opening balance with a debt may have a credit of 0, but no more" with scenarios {
+  with_tool(() => {
+    expect_refusal(
+      "250",
+      `250, "credit": 0.01`,
+      `"opening_balance": can't have both a credit and a debt`,
+      opening_balance,
+    )
+
+    zero_credit = run_command("--json", input: opening_balance.replace("250", `250, "credit": 0`))
+    expect zero_credit.exit_code == 0
+    expect zero_credit == run_command("--json", input: opening_balance)
   })
 }
