@@ -4,7 +4,7 @@ must only panic explicitly
 import json { Json }
 import time { Date, YearMonth }
 import ./calendar
-import ./cases { Case }
+import ./cases { Case, CertifiedBalance }
 import ./catch_up { FutureMonth }
 import ./comparison { Row }
 import ./ledger { Balance }
@@ -18,6 +18,7 @@ pub type Schedule = settled | catch_up(catch_up.Schedule) | recovery(recovery.Sc
 pub data Recalculation is Json {
   requested_date: Date,
   effective_date: Date,
+  opening_balance: CertifiedBalance? = none,
   months: List<Row>,
   schedule: Schedule,
 }
@@ -168,6 +169,8 @@ pub fn recalculate(case: Case) -> Recalculation {
     }
   }
 
+  claim if succeeds { result.opening_balance == case.opening_balance }
+
   // The statement starts straight after any opening balance. It leaves out no other month with
   // support, up to the last that was asked for.
   claim if succeeds {
@@ -229,6 +232,7 @@ pub fn recalculate(case: Case) -> Recalculation {
   Recalculation {
     requested_date: case.requested_date(),
     effective_date: case.effective_date(),
+    opening_balance: case.opening_balance,
     months,
     schedule,
   }

@@ -31,6 +31,10 @@ fn summary(result: Recalculation) -> Text {
     )
   }
 
+  if result.opening_balance is some(opening) {
+    text.add("Opening balance at the end of {opening.month}: {describe(opening.balance())}\n")
+  }
+
   if result.months.last() is some(last) {
     text.add("\nAt the end of {last.month}\n")
     text.add("  Old order: {describe(last.original.closing)}\n")

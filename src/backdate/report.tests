@@ -1,7 +1,7 @@
 // The proofs end at the result, so these tests read its figures back from what's printed.
-import backdate { recalculate }
+import backdate { CertifiedBalance, recalculate }
 import json
-import ../samples { changed_to }
+import ../samples { changed_to, date, month, opened_in_debt }
 import ../sketches { Sketch }
 
 // The words of each line that starts with this label, without the label.
@@ -77,4 +77,19 @@ test "an id can't add a line of its own to the report" {
   var case = changed_to(500)
   case.payments[0].id = "p1\n2026-01-06  payment"
   expect cells_after("2026-01-06", render(recalculate(case))).is_empty()
+}
+
+test "the opening balance is printed under the effective date, even if nothing was owed" {
+  var case = opened_in_debt()
+  label = "Opening balance at the end of 2025-12:"
+  expect render(recalculate(case)).lines()[1]
+    == "{label} 1,250.00 owed (1,000.00 arrears, 250.00 interest)"
+
+  case.opening_balance = CertifiedBalance { month: month("2025-12") }
+  expect render(recalculate(case)).lines()[1] == "{label} nothing owed"
+
+  // The line that explains a moved date stays with that date.
+  case.opening_balance = CertifiedBalance { month: month("2025-12"), credit: 500 }
+  case.new_orders[0].from = date("2025-10-01")
+  expect render(recalculate(case)).lines()[2] == "{label} a credit of 500.00"
 }
