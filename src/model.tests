@@ -40,8 +40,13 @@ fn model_support(case: Case, period: YearMonth, is_revised: Bool) -> Int {
   (2 * days.sum(today => model_rate(case, today, is_revised)) + days.size) / (2 * days.size)
 }
 
-// The statement runs from the first month with an order in force or a receipt.
+// The statement runs from the month after the opening balance's, or else from the first month with
+// an order in force or a receipt.
 fn model_months(case: Case) -> List<YearMonth> {
+  if case.opening_balance is some(opening) {
+    return months_later(opening.month, 1).through(case.through)
+  }
+
   entries = case.payments + case.direct_expenses
   var first = case.through
   for period in YearMonth { year: case.through.year - 2, month: 1 }.through(case.through) {
@@ -59,6 +64,11 @@ data Figures { support: Int, splits: List<(Text, [Int; 4])>, interest: Int, clos
 // `original` is the account under the old orders, when this is the revised one.
 fn model_account(case: Case, months: [YearMonth], original: List<Figures>?) -> List<Figures> {
   var account = List<Figures>(), owed = [0, 0, 0], credit = 0
+  if case.opening_balance is some(opening) {
+    owed = [0, opening.arrears.units, opening.interest.units]
+    credit = opening.credit.units
+  }
+
   for at, period in months {
     support = model_support(case, period, original is not none)
     owed[0] = support

@@ -4,6 +4,7 @@ import ./ledger { Balance }
 import ./orders { Child, Proration }
 import ./recalculation { recalculate }
 import ./samples { date, entry, flat_order, month, opened_in_debt, owing }
+import ./sketches { replace_history, Sketch }
 
 fn old_closings(case: Case) -> List<Balance> {
   recalculate(case).months.map(row => row.original.closing)
@@ -113,4 +114,39 @@ test "an opening balance has to leave the statement a month" {
   case.through = month("9999-12")
   case.opening_balance = CertifiedBalance { month: case.through }
   expect recalculate(case) fails :opening_not_before_through(case.through)
+}
+
+test "starting partway loses nothing" (sketch: Sketch) {
+  whole = recalculate(sketch.to_case())
+  for at, row in whole.months[..whole.months.size - 1] {
+    if row.month >= whole.effective_date.year_month() { break }
+
+    var case = sketch.to_case()
+    Balance { arrears, interest, credit } = row.original.closing
+    replace_history(edit case, CertifiedBalance { month: row.month, arrears, interest, credit })
+    partway = recalculate(case)
+    expect partway.months == whole.months[at + 1..]
+    expect partway.schedule == whole.schedule
+
+    // Nor does it need the old orders that had been replaced by then.
+    begun = case.old_orders.map(order => order.from).filter(from => from <= row.month.last_day())
+    if begun.max() is some(from) { case.old_orders.retain(order => order.from >= from) }
+    expect recalculate(case) == partway
+  }
+}
+
+test "with no interest, an opening balance moves every later one by exactly its own amount" (
+  sketch: Sketch,
+) {
+  var case = sketch.to_case()
+  opening = case.opening_balance else return
+  case.rules.yearly_interest_percent = 0
+  with_it = recalculate(case).months
+
+  case.opening_balance = CertifiedBalance { month: opening.month }
+  net = opening.arrears + opening.interest - opening.credit
+  for at, row in recalculate(case).months {
+    expect with_it[at].original.closing.net() == row.original.closing.net() + net
+    expect with_it[at].revised.closing.net() == row.revised.closing.net() + net
+  }
 }

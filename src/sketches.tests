@@ -1,7 +1,7 @@
 // Turns generated values into valid cases.
 import time { Date, YearMonth }
 import ./allocation { Priority }
-import ./cases { Case, Entry, Rules }
+import ./cases { Case, CertifiedBalance, Entry, Rules }
 import ./catch_up
 import ./ledger { Rate }
 import ./money { Amount, Money }
@@ -37,6 +37,17 @@ data OrderSketch {
   left_out: [Bool; 3],
 }
 
+pub type BalanceSketch = debt(arrears: Cents, interest: Cents) | credit(Cents)
+
+pub fn BalanceSketch.certified_for(self, month: YearMonth) -> CertifiedBalance {
+  match self {
+    :debt(arrears, interest) => {
+      CertifiedBalance { month, arrears: cents(arrears), interest: cents(interest) }
+    }
+    :credit(credit) => CertifiedBalance { month, credit: cents(credit) }
+  }
+}
+
 pub data Sketch {
   start: Start,
   last_month: MonthIndex,
@@ -47,6 +58,7 @@ pub data Sketch {
   other_new_orders: [OrderSketch?; 2],
   filed: Day,
   months_back: MonthIndex?,
+  opening: (Few, BalanceSketch)?,  // How many months earlier it is than it has to be.
   receipts: List<(Day, Cents, Bool)>,
   monthly_payment: (MonthIndex, Cents)?,  // Its first month, and its amount.
   proration: Proration,
@@ -165,7 +177,7 @@ pub fn Sketch.to_case(self) -> Case {
     if is_expense { direct_expenses.push(entry) } else { payments.push(entry) }
   }
 
-  Case {
+  var case = Case {
     children: @to_children(),
     old_orders: @to_orders(@old_orders),
     new_orders: @to_orders([@new_order] + @other_new_orders.filter_map(each => each)),
@@ -175,4 +187,19 @@ pub fn Sketch.to_case(self) -> Case {
     through,
     rules: @to_rules(),
   }
+
+  if @opening is some((months_early, balance)) {
+    month = min(through, case.effective_date().year_month()).plus_months(-1 - months_early)
+      else panic("that's a month")
+    replace_history(edit case, balance.certified_for(month))
+  }
+
+  case
+}
+
+// Puts a balance in the place of all that was received up to the end of its month.
+pub fn replace_history(edit case: Case, opening: CertifiedBalance) {
+  case.opening_balance = opening
+  case.payments.retain(entry => entry.date.year_month() > opening.month)
+  case.direct_expenses.retain(entry => entry.date.year_month() > opening.month)
 }
