@@ -7,6 +7,7 @@ import ./src/allocation
 import ./src/calendar
 import ./src/cases
 import ./src/catch_up
+import ./src/checks
 import ./src/comparison
 import ./src/ledger
 import ./src/money
@@ -57,6 +58,9 @@ pub type Receipt = ledger.Receipt
 pub type Source = ledger.Source
 pub type Split = allocation.Split
 pub type Debts = allocation.Debts
+
+// The old account against the certified balances
+pub type Check = checks.Check
 
 // The schedule
 pub type Schedule = recalculation.Schedule

@@ -60,6 +60,7 @@ pub data Case is Json {
   opening_balance: CertifiedBalance? = none,  // It stands for every month up to its own.
   payments: List<Entry> = [],
   direct_expenses: List<Entry> = [],
+  certified_balances: List<CertifiedBalance> = [],  // These are only checked against.
   through: YearMonth,  // The statement's last month. Later months are the future.
   rules: Rules,
 }
@@ -94,6 +95,9 @@ pub type Problem =
   | opening_not_before_through(YearMonth)
   | change_before_opening(effective_date: Date, opening: YearMonth)
   | receipt_before_opening(Text)
+  | certified_after_statement(YearMonth)
+  | certified_before_opening(YearMonth)
+  | repeated_certified_month(YearMonth)
 
 pub Problem is Shown {
   fn text(self) -> LogLine {
@@ -121,6 +125,13 @@ pub Problem is Shown {
       :receipt_before_opening(id) => {
         "{id} is dated in or before the opening balance's month, so it would count twice"
       }
+      :certified_after_statement(month) => {
+        "the certified balance for {month} is after the statement's last month"
+      }
+      :certified_before_opening(month) => {
+        "the certified balance for {month} is in or before the opening balance's month"
+      }
+      :repeated_certified_month(month) => "two certified balances are for {month}"
     }
   }
 }
@@ -151,6 +162,7 @@ pub spec fn Case.is_consistent(self) -> Bool {
     and settles_who_is_covered(@old_orders, @children)
     and settles_who_is_covered(@new_orders, @children)
     and @opening_comes_first()
+    and @can_check(@certified_balances)
 }
 
 spec fn children_are_consistent(children: [Child]) -> Bool {
@@ -204,6 +216,15 @@ spec fn Case.opening_comes_first(self) -> Bool {
     and every receipt in @receipts() { opening.month < receipt.date.year_month() }
 }
 
+// Each balance is for a month of its own, after any opening balance and no later than `through`.
+spec fn Case.can_check(self, balances: [CertifiedBalance]) -> Bool {
+  every at, each in balances {
+    each.month <= @through
+      and (if @opening_balance is some(opening) { opening.month < each.month })
+      and every earlier in 0..at { balances[earlier].month != each.month }
+  }
+}
+
 // Fails if the facts are ambiguous or contradict each other.
 pub fn Case.validate(self) fails Problem {
   claim succeeds == @is_consistent()
@@ -246,6 +267,7 @@ pub fn Case.validate(self) fails Problem {
   require_covers(@old_orders, :old_orders, @children)
   require_covers(@new_orders, :new_orders, @children)
   @validate_opening()
+  @validate_certified()
 }
 
 fn Case.validate_opening(self) {
@@ -259,6 +281,23 @@ fn Case.validate_opening(self) {
   if effective.year_month() <= month { fail Problem.change_before_opening(effective, month) }
   for receipt in @receipts() {
     if receipt.date.year_month() <= month { fail Problem.receipt_before_opening(receipt.id) }
+  }
+}
+
+fn Case.validate_certified(self) {
+  claim succeeds == @can_check(@certified_balances)
+
+  var months = Set<YearMonth>()
+  for at, CertifiedBalance { month, .. } in @certified_balances {
+    invariant months.keys() == @certified_balances[..at].map(each => each.month)
+
+    if month > @through { fail Problem.certified_after_statement(month) }
+    if @opening_balance is some(opening) and month <= opening.month {
+      fail Problem.certified_before_opening(month)
+    }
+
+    if months.has(month) { fail Problem.repeated_certified_month(month) }
+    months.add(month)
   }
 }
 

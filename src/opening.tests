@@ -3,7 +3,7 @@ import ./cases { Case, CertifiedBalance }
 import ./ledger { Balance }
 import ./orders { Child, Proration }
 import ./recalculation { recalculate }
-import ./samples { date, entry, flat_order, month, opened_in_debt, owing }
+import ./samples { certified, date, entry, flat_order, month, opened_in_debt, owing }
 import ./sketches { replace_history, Sketch }
 
 fn old_closings(case: Case) -> List<Balance> {
@@ -122,8 +122,7 @@ test "starting partway loses nothing" (sketch: Sketch) {
     if row.month >= whole.effective_date.year_month() { break }
 
     var case = sketch.to_case()
-    Balance { arrears, interest, credit } = row.original.closing
-    replace_history(edit case, CertifiedBalance { month: row.month, arrears, interest, credit })
+    replace_history(edit case, certified("{row.month}", row.original.closing))
     partway = recalculate(case)
     expect partway.months == whole.months[at + 1..]
     expect partway.schedule == whole.schedule

@@ -6,6 +6,7 @@ import time { Date, YearMonth }
 import ./calendar
 import ./cases { Case, CertifiedBalance }
 import ./catch_up { FutureMonth }
+import ./checks { Check, check_balances, lists_each }
 import ./comparison { Row }
 import ./ledger { Balance }
 import ./money { Amount }
@@ -21,6 +22,7 @@ pub data Recalculation is Json {
   opening_balance: CertifiedBalance? = none,
   months: List<Row>,
   schedule: Schedule,
+  checks: List<Check> = [],
 }
 
 // The schedule is the right kind for the balance, and accounts for all of it.
@@ -227,6 +229,12 @@ pub fn recalculate(case: Case) -> Recalculation {
     result.months.last() is some(last) and result.schedule.asks_least(case, last.revised.closing)
   }
 
+  // Each certified balance is set beside the old account's, as it stood at the end of that month.
+  claim if succeeds { lists_each(result.checks, case.certified_balances) }
+  claim if succeeds {
+    every check in result.checks { check.reads_old_account(result.months) }
+  }
+
   months = comparison.compare(case)
   schedule = schedule_for(case, months[months.size - 1].revised.closing)
   Recalculation {
@@ -235,5 +243,6 @@ pub fn recalculate(case: Case) -> Recalculation {
     opening_balance: case.opening_balance,
     months,
     schedule,
+    checks: check_balances(case.certified_balances, months),
   }
 }

@@ -1,7 +1,7 @@
 // Helpers that the tests share.
 import json
 import time { Date, YearMonth }
-import ./cases { Case, Entry, Rules }
+import ./cases { Case, CertifiedBalance, Entry, Rules }
 import ./catch_up
 import ./ledger { Balance }
 import ./money { Amount }
@@ -19,6 +19,11 @@ pub fn flat_order(from: Str, amount: Amount) -> Order {
 pub fn entry(id: Str, on: Str, amount: Amount) -> Entry { Entry { id, date: date(on), amount } }
 
 pub fn owing(arrears: Amount, interest: Amount) -> Balance { Balance { arrears, interest } }
+
+pub fn certified(at_end_of: Str, balance: Balance) -> CertifiedBalance {
+  Balance { arrears, interest, credit } = balance
+  CertifiedBalance { month: month(at_end_of), arrears, interest, credit }
+}
 
 const opening_balance_json: Str = embed "../examples/opening_balance.json"
 

@@ -149,6 +149,32 @@ test "a case that doesn't fit its opening balance exits with 1, and says why" wi
   })
 }
 
+fn expect_certified_refusal(balances: Str, message: Str) {
+  field = `"certified_balances": [` + balances + `], "through"`
+  expect_refusal(`"through"`, field, message, opening_balance)
+}
+
+test "a faulty certified balance exits with 1, and says which" with scenarios {
+  with_tool(() => {
+    expect_certified_refusal(
+      `{"month": "2026-05"}`,
+      "the certified balance for 2026-05 is after the statement's last month",
+    )
+    expect_certified_refusal(
+      `{"month": "2025-12"}`,
+      "the certified balance for 2025-12 is in or before the opening balance's month",
+    )
+    expect_certified_refusal(
+      `{"month": "2026-02"}, {"month": "2026-02"}`,
+      "two certified balances are for 2026-02",
+    )
+    expect_certified_refusal(
+      `{"month": "2026-02", "interest": 5, "credit": 5}`,
+      `"certified_balances[0]": can't have both a credit and a debt`,
+    )
+  })
+}
+
 test "an opening balance with a debt may have a credit of 0, but no more" with scenarios {
   with_tool(() => {
     expect_refusal(
