@@ -7,6 +7,8 @@ const increase: Str = embed "../../examples/increase.json"
 const increase_report: Str = embed "../../examples/increase.txt"
 const new_child: Str = embed "../../examples/new_child.json"
 const opening_balance: Str = embed "../../examples/opening_balance.json"
+const certified_balances: Str = embed "../../examples/certified_balances.json"
+const certified_balances_report: Str = embed "../../examples/certified_balances.txt"
 
 fn with_tool(scene: fn()) {
   scenarios.run(main, autostart: false, files: [("case.json", decrease)], scene)
@@ -28,6 +30,8 @@ test "the examples print their reports" with scenarios {
   with_tool(() => {
     expect run_command("case.json") == CommandResult { stdout: decrease_report }
     expect run_command("", input: increase) == CommandResult { stdout: increase_report }
+    expect run_command("", input: certified_balances)
+      == CommandResult { stdout: certified_balances_report }
   })
 }
 
@@ -146,6 +150,18 @@ test "a case that doesn't fit its opening balance exits with 1, and says why" wi
       "the opening balance is for 2026-04, which isn't before the statement's last month",
       opening_balance,
     )
+  })
+}
+
+test "the JSON lists each check, and has an empty list if there are none" with scenarios {
+  with_tool(() => {
+    expect run_command("--json", input: opening_balance).stdout.contains(`"checks":[]`)
+
+    answer = json.parse(run_command("--json", input: certified_balances).stdout)
+    february = answer.at("checks").item(1)
+    expect february.at("month").text() == "2026-02"
+    expect february.at("certified").json() == `{"arrears":1000.00,"interest":68.00,"credit":0.00}`
+    expect february.at("calculated").json() == `{"arrears":800.00,"interest":268.00,"credit":0.00}`
   })
 }
 

@@ -2,7 +2,7 @@
 must only panic explicitly
 
 import backdate {
-  Balance, CatchUpSchedule, Money, Recalculation, RecoverySchedule, Row, Split, Statement,
+  Balance, CatchUpSchedule, Check, Money, Recalculation, RecoverySchedule, Row, Split, Statement,
 }
 import unicode { Align }
 
@@ -23,6 +23,22 @@ fn describe(balance: Balance) -> Text {
   "{figure(balance.net())} owed ({parts})"
 }
 
+fn describe_check(check: Check) -> Text {
+  if check.agrees() { return "  {check.month}: agrees\n" }
+
+  gap = check.gap()
+  verdict: Text = if gap == 0 {
+    "same total, divided differently"
+  } else {
+    "differs by {figure(gap)}"
+  }
+
+  var text = "  {check.month}: {verdict}\n"
+  text.add("    Certified: {describe(check.certified)}\n")
+  text.add("    Calculated: {describe(check.calculated)}\n")
+  text
+}
+
 fn summary(result: Recalculation) -> Text {
   var text = "The change takes effect on {result.effective_date}.\n"
   if result.effective_date != result.requested_date {
@@ -39,6 +55,11 @@ fn summary(result: Recalculation) -> Text {
     text.add("\nAt the end of {last.month}\n")
     text.add("  Old order: {describe(last.original.closing)}\n")
     text.add("  New order: {describe(last.revised.closing)}\n")
+  }
+
+  if not result.checks.is_empty() {
+    text.add("\nThe old account against the certified balances\n")
+    for check in result.checks { text.add(describe_check(check)) }
   }
 
   text

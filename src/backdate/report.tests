@@ -1,7 +1,7 @@
 // The proofs end at the result, so these tests read its figures back from what's printed.
 import backdate { CertifiedBalance, recalculate }
 import json
-import ../samples { changed_to, date, month, opened_in_debt }
+import ../samples { certified, changed_to, date, month, opened_in_debt }
 import ../sketches { Sketch }
 
 // The words of each line that starts with this label, without the label.
@@ -92,4 +92,26 @@ test "the opening balance is printed under the effective date, even if nothing w
   case.opening_balance = CertifiedBalance { month: month("2025-12"), credit: 500 }
   case.new_orders[0].from = date("2025-10-01")
   expect render(recalculate(case)).lines()[2] == "{label} a credit of 500.00"
+}
+
+test "a check's gap counts a credit as negative" {
+  var case = opened_in_debt()
+  case.opening_balance = none
+  case.old_orders[0].from = date("2026-01-01")
+  case.certified_balances = [
+    certified("2025-12", Balance { arrears: 1000, interest: 250 }),
+    certified("2026-02", Balance { credit: 200 }),
+    certified("2026-03", Balance { credit: 350 }),
+  ]
+  expected = """
+    The old account against the certified balances
+      2025-12: differs by 1,250.00
+        Certified: 1,250.00 owed (1,000.00 arrears, 250.00 interest)
+        Calculated: nothing owed
+      2026-02: agrees
+      2026-03: differs by -150.00
+        Certified: a credit of 350.00
+        Calculated: a credit of 200.00
+    """
+  expect render(recalculate(case)).contains("\n\n{expected}\n\n")
 }
