@@ -24,13 +24,17 @@ pub spec fn lists_each(checks: [Check], certified: [CertifiedBalance]) -> Bool {
   ) and every at in 1..checks.size { checks[at - 1].month <= checks[at].month }
 }
 
-// It has the old account's closing balance for its month, or nothing owed before the first row.
-pub spec fn Check.reads_old_account(self, rows: [Row]) -> Bool {
-  (any row in rows { row.month == @month and row.original.closing == @calculated })
-    or (@calculated == Balance {} and every row in rows { @month < row.month })
+// It's the old account's closing balance for this month, or nothing owed before the first row.
+pub spec fn is_old_balance(balance: Balance, rows: [Row], month: YearMonth) -> Bool {
+  (any row in rows { row.month == month and row.original.closing == balance })
+    or (balance == Balance {} and every row in rows { month < row.month })
 }
 
 fn old_balance(rows: [Row], month: YearMonth) -> Balance {
+  proved require rows.size > 0 and comparison.is_dated(rows) and month <= rows[rows.size - 1].month
+  claim is_old_balance(result, rows, month)
+
+  proof comparison.months_are_counted(rows)
   at = rows[0].month.months_until(month)
   if at < 0 { Balance {} } else { rows[at].original.closing }
 }
@@ -39,7 +43,7 @@ pub fn check_balances(certified: [CertifiedBalance], rows: [Row]) -> List<Check>
   proved require rows.size > 0 and comparison.is_dated(rows)
   proved require every each in certified { each.month <= rows[rows.size - 1].month }
   claim lists_each(result, certified)
-  claim every check in result { check.reads_old_account(rows) }
+  claim every check in result { is_old_balance(check.calculated, rows, check.month) }
 
   certified
     .map(each => Check {

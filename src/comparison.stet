@@ -107,6 +107,14 @@ pub spec fn is_dated(rows: [Row]) -> Bool {
   }
 }
 
+// So a month's row can be found by counting from the first.
+pub proof fn months_are_counted(rows: [Row]) {
+  require is_dated(rows)
+  claim every at, row in rows { rows[0].month.months_until(row.month) == at }
+
+  if rows.size > 1 { months_are_counted(rows[..rows.size - 1]) }
+}
+
 // The receipts are applied by date. Those of one day keep the order that `supplied` has.
 pub spec fn is_in_sequence(rows: [Row], supplied: [Receipt]) -> Bool {
   applied = rows.flat_map(row => row.revised.receipts())

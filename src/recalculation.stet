@@ -6,7 +6,7 @@ import time { Date, YearMonth }
 import ./calendar
 import ./cases { Case, CertifiedBalance }
 import ./catch_up { FutureMonth }
-import ./checks { Check, check_balances, lists_each }
+import ./checks { Check, check_balances, is_old_balance, lists_each }
 import ./comparison { Row }
 import ./ledger { Balance }
 import ./money { Amount }
@@ -232,7 +232,7 @@ pub fn recalculate(case: Case) -> Recalculation {
   // Each certified balance is set beside the old account's, as it stood at the end of that month.
   claim if succeeds { lists_each(result.checks, case.certified_balances) }
   claim if succeeds {
-    every check in result.checks { check.reads_old_account(result.months) }
+    every check in result.checks { is_old_balance(check.calculated, result.months, check.month) }
   }
 
   months = comparison.compare(case)
