@@ -13,7 +13,7 @@ cp "$library/examples/decrease.json" src/
 
 cat > src/main.stet <<'END'
 import json
-import court/backdate { Case, CatchUpRules, Entry, OrderId, Problem, recalculate }
+import court/backdate { Case, CatchUpRules, CertifiedBalance, Entry, OrderId, Problem, recalculate }
 
 const decrease: Str = embed "decrease.json"
 
@@ -54,6 +54,20 @@ fn main() {
 
   case.old_orders[0].covers = ["Ana"]
   Console.print("{recalculate(case).months[2].original.support} was due in July")
+
+  // A caller can start from a certified balance, and check against a later one.
+  case = json.decode_strict<Case>(decrease)
+  june = case.payments[1].date.year_month()
+  case.opening_balance = CertifiedBalance { month: june, arrears: 300 }
+  case.certified_balances = [CertifiedBalance { month: case.through, arrears: 200 }]
+  _ = recalculate(case) catch Problem(problem) {
+    if problem is :receipt_before_opening(id) { Console.print("{id} would count twice") }
+  }
+
+  case.payments.remove_range(0, 2)
+  for check in recalculate(case).checks {
+    if not check.agrees() { Console.print("{check.month} is out by {check.gap()}") }
+  }
 }
 END
 
@@ -68,4 +82,6 @@ add 204.50
 refused: two payments or expenses have the id may
 is Ben covered from 2026-05-01?
 600.00 was due in July
+may would count twice
+2026-10 is out by 16.30
 END

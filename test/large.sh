@@ -42,3 +42,20 @@ make_case 300 9999 9999-12 6 | sed \
   -e 's/"support_ends": "9999-12-31"/"support_ends": "4999-12-31"}, {"name": "Ben", &/' \
   -e 's/"monthly"/"covers": ["Ana"], &/' | "$PROGRAM" > out
 grep -qF "New order: a credit of 29,997,600.00" out
+
+# An opening debt of 1,200 at the end of the year 1, and a certified balance for each of the 119,976
+# later months, in reverse order. The old order is paid in full, so its debt stands at 1,200, which
+# only the Decembers get right.
+awk 'BEGIN {
+  print "{\"opening_balance\": {\"month\": \"0001-12\", \"arrears\": 1200},"
+  print "\"certified_balances\": ["
+  for (i = 9999 * 12 - 1; i >= 12; i--)
+    printf "{\"month\": \"%04d-%02d\", \"arrears\": %d}%s\n",
+      1 + i / 12, 1 + i % 12, 100 * (1 + i % 12), (i > 12 ? "," : "],")
+}' > certified.json
+make_case 300 9999 9999-12 0 \
+  | sed -e '1s/{//' -e '/"date": "0001-/d' -e '/"id": "24"/s/,$//' >> certified.json
+"$PROGRAM" certified.json > out
+grep -qF "New order: a credit of 11,996,400.00" out
+[ "$(grep -c -- '-12: agrees' out)" = 9998 ]
+[ "$(grep -c ': differs by -' out)" = 109978 ]
