@@ -439,6 +439,24 @@ pub proof fn added_child_leaves_the_past(case: Case, larger: Case, at: Size, mon
   earlier_support_stands(larger, month)
 }
 
+// The two cases differ at most in what was received, and in their certified balances.
+pub spec fn Case.has_terms_of(self, other: Case) -> Bool {
+  @children == other.children
+    and identical(@old_orders, other.old_orders)
+    and identical(@new_orders, other.new_orders)
+    and @filed == other.filed
+    and @through == other.through
+    and @rules == other.rules
+}
+
+pub proof fn same_support(case: Case, other: Case, month: YearMonth) {
+  require case.has_terms_of(other)
+  claim case.old_support(month) == other.old_support(month)
+  claim case.revised_support(month) == other.revised_support(month)
+
+  prove every day: Date { case.revised_cents_on(day) == other.revised_cents_on(day) }
+}
+
 // Nothing is due before the first order takes effect.
 pub proof fn support_starts(case: Case, month: YearMonth) {
   require month < case.effective_date().year_month()

@@ -1,6 +1,8 @@
 // Replays the account month by month, under the old orders and under the revised ones.
 must only panic explicitly
 
+part proofs/comparison
+
 import time { YearMonth }
 import ./allocation { Priority }
 import ./cases { Case, Rules }
@@ -105,14 +107,6 @@ pub spec fn is_dated(rows: [Row]) -> Bool {
     (at == 0 or rows[at - 1].month.months_until(row.month) == 1)
       and every receipt in row.revised.receipts() { receipt.date.year_month() == row.month }
   }
-}
-
-// So a month's row can be found by counting from the first.
-pub proof fn months_are_counted(rows: [Row]) {
-  require is_dated(rows)
-  claim every at, row in rows { rows[0].month.months_until(row.month) == at }
-
-  if rows.size > 1 { months_are_counted(rows[..rows.size - 1]) }
 }
 
 // The receipts are applied by date. Those of one day keep the order that `supplied` has.

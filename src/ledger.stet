@@ -2,6 +2,8 @@
 // interest.
 must only panic explicitly
 
+part proofs/ledger
+
 import time { Date }
 import ./allocation { allocate, Debts, Priority, Split }
 import ./money { Amount, Money }

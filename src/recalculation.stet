@@ -148,6 +148,13 @@ fn schedule_for(case: Case, balance: Balance) -> Schedule {
   )
 }
 
+proof fn same_schedule(case: Case, other: Case, balance: Balance) {
+  require case.has_terms_of(other), case.children.size > 0
+  claim if schedule_for(case, balance) returns a and schedule_for(other, balance) returns b {
+    a == b
+  }
+}
+
 // Fails with a `cases.Problem`, an `orders.MissingAmount` or `money.TooLarge`.
 pub fn recalculate(case: Case) -> Recalculation {
   // Every case gets a result or a refusal.
@@ -245,4 +252,34 @@ pub fn recalculate(case: Case) -> Recalculation {
     schedule,
     checks: check_balances(case.certified_balances, months),
   }
+}
+
+// Starting partway loses nothing. `partway` has the closing balance of one of the case's months, in
+// the place of all that was received up to then.
+pub proof fn partway_loses_nothing(
+  case: Case,
+  whole: Recalculation,
+  at: Size,
+  partway: Case,
+  rest: Recalculation,
+) {
+  require recalculate(case) == whole, recalculate(partway) == rest, at < whole.months.size
+
+  spec row = whole.months[at]
+
+  require case.has_terms_of(partway)
+  require partway.opening_balance is some(opening)
+    and opening.month == row.month
+    and opening.balance() == row.original.closing
+  require partway.receipts() == case.receipts().filter(each => each.date.year_month() > row.month)
+
+  claim rest.months == whole.months[at + 1..] and rest.schedule == whole.schedule
+
+  comparison.months_are_counted(whole.months)
+  prove row.month < case.through and at + 1 < whole.months.size
+  prove not case.is_changed_on(row.month.last_day())
+  prove row.month < whole.effective_date.year_month()
+  prove partway.receipts() == comparison.dated_from(rest.months[0].month, case.receipts())
+  comparison.rows_alike(whole.months, case, at + 1, rest.months, partway)
+  same_schedule(case, partway, whole.months[whole.months.size - 1].revised.closing)
 }

@@ -1,0 +1,197 @@
+// Lemmas about the rows that the rules allow.
+part of comparison
+
+// A month's row can be found by counting from the first.
+pub proof fn months_are_counted(rows: [Row]) {
+  require is_dated(rows)
+  claim every at, row in rows { rows[0].month.months_until(row.month) == at }
+
+  if rows.size > 1 { months_are_counted(rows[..rows.size - 1]) }
+}
+
+spec fn goes_first(supplied: [Receipt], a: Receipt, b: Receipt) -> Bool {
+  a.date < b.date or (a.date == b.date and appears_before(supplied, a, b))
+}
+
+spec fn is_ordered(received: [Receipt], supplied: [Receipt]) -> Bool {
+  every later in 0..received.size {
+    every earlier in 0..later { goes_first(supplied, received[earlier], received[later]) }
+  }
+}
+
+// These are just the receipts that are dated in this month, in the order that they're applied.
+spec fn are_receipts_of(received: [Receipt], month: YearMonth, supplied: [Receipt]) -> Bool {
+  (every each in received { each.date.year_month() == month and supplied.has(each) })
+    and (every each in supplied { each.date.year_month() != month or received.has(each) })
+    and is_ordered(received, supplied)
+}
+
+proof fn sorting_orders(applied: [Receipt], supplied: [Receipt]) {
+  require keeps_ties(applied, supplied, (a, b) => a.date < b.date)
+  require every at in 1..applied.size { applied[at - 1].date <= applied[at].date }
+  claim is_ordered(applied, supplied)
+
+  prove every later in 0..applied.size {
+    every earlier in 0..later { goes_first(supplied, applied[earlier], applied[later]) }
+  } by {
+    dates_rise(applied, earlier, later)
+    tied_items_kept_order(applied, supplied, earlier, later, (a, b) => a.date < b.date)
+  }
+}
+
+proof fn dates_rise(applied: [Receipt], earlier: Int, later: Int) {
+  require every at in 1..applied.size { applied[at - 1].date <= applied[at].date }
+  require 0 <= earlier <= later < applied.size
+  claim applied[earlier].date <= applied[later].date
+
+  if earlier < later { dates_rise(applied, earlier, later - 1) }
+}
+
+proof fn middle_is_ordered(
+  front: [Receipt],
+  middle: [Receipt],
+  back: [Receipt],
+  supplied: [Receipt],
+) {
+  require is_ordered(front + middle + back, supplied)
+  claim is_ordered(middle, supplied)
+
+  prove every at in 0..middle.size { (front + middle + back)[front.size + at] == middle[at] }
+}
+
+proof fn row_has_its_receipts(rows: [Row], supplied: [Receipt], at: Int) {
+  require is_dated(rows), is_in_sequence(rows, supplied), 0 <= at < rows.size
+  claim are_receipts_of(rows[at].revised.receipts(), rows[at].month, supplied)
+
+  applied = rows.flat_map(row => row.revised.receipts())
+  front = rows[..at].flat_map(row => row.revised.receipts())
+  back = rows[at + 1..].flat_map(row => row.revised.receipts())
+  received = rows[at].revised.receipts()
+  months_are_counted(rows)
+  prove rows == rows[..at] + [rows[at]] + rows[at + 1..]
+  prove applied == front + received + back
+  sorting_orders(applied, supplied)
+  middle_is_ordered(front, received, back, supplied)
+  prove is_permutation(applied, supplied)
+  prove every each in front { each.date.year_month() != rows[at].month }
+  prove every each in back { each.date.year_month() != rows[at].month }
+  prove every each in received { applied.has(each) }
+  prove every each in supplied { applied.has(each) }
+}
+
+spec fn has_no_repeats(supplied: [Receipt]) -> Bool {
+  every at, each in supplied {
+    every earlier in 0..at { supplied[earlier].id != each.id }
+  }
+}
+
+proof fn filter_keeps_order(supplied: [Receipt], from: YearMonth, a: Receipt, b: Receipt) {
+  claim if appears_before(dated_from(from, supplied), a, b) { appears_before(supplied, a, b) }
+}
+
+proof fn order_is_strict(received: [Receipt], supplied: [Receipt]) {
+  require is_ordered(received, supplied), has_no_repeats(supplied)
+  claim received.strictly_sorted((a, b) => goes_first(supplied, a, b))
+}
+
+// Leaving out the receipts of earlier months doesn't disturb those of this one.
+proof fn received_alike(
+  a: [Receipt],
+  b: [Receipt],
+  month: YearMonth,
+  from: YearMonth,
+  supplied: [Receipt],
+) {
+  require has_no_repeats(supplied), from <= month
+  require are_receipts_of(a, month, supplied), are_receipts_of(b, month, dated_from(from, supplied))
+  claim a == b
+
+  prove every later in 0..b.size {
+    every earlier in 0..later { goes_first(supplied, b[earlier], b[later]) }
+  } by {
+    filter_keeps_order(supplied, from, b[earlier], b[later])
+  }
+
+  order_is_strict(a, supplied)
+  order_is_strict(b, supplied)
+  prove every each in a { dated_from(from, supplied).has(each) }
+  prove every each in a { b.has(each) }
+  prove every each in b { a.has(each) }
+  same_members_sorted(a, b, (x, y) => goes_first(supplied, x, y))
+}
+
+pub spec fn dated_from(month: YearMonth, receipts: [Receipt]) -> [Receipt] {
+  receipts.filter(receipt => receipt.date.year_month() >= month)
+}
+
+spec fn Row.follows_rules(self, case: Case) -> Bool {
+  @is_sound(case.rules.priority) and @charges_support(case) and @charges_interest(case.rules)
+}
+
+spec fn Row.opens_like(self, other: Row) -> Bool {
+  @month == other.month
+    and @original.opening == other.original.opening
+    and @revised.opening == other.revised.opening
+}
+
+proof fn row_alike(a: Row, b: Row, case: Case, other: Case) {
+  require case.has_terms_of(other), a.follows_rules(case), b.follows_rules(other)
+  require a.opens_like(b), a.revised.receipts() == b.revised.receipts()
+  claim a == b
+
+  cases.same_support(case, other, a.month)
+  rules = case.rules
+  ledger.is_determined(a.original, b.original, rules.priority, rules.yearly_interest_percent)
+  ledger.is_determined(a.revised, b.revised, rules.priority, rules.yearly_interest_percent)
+}
+
+// What `compare` claims of its rows, apart from where they start.
+pub spec fn are_rows_of(rows: [Row], case: Case) -> Bool {
+  rows.size > 0
+    and rows[rows.size - 1].month == case.through
+    and (every row in rows { row.follows_rules(case) })
+    and is_chained(rows, case)
+    and is_dated(rows)
+    and is_in_sequence(rows, case.receipts())
+    and has_no_repeats(case.receipts())
+}
+
+// Once two cases with the same terms open a month alike, and have the same receipts from then on,
+// all their later rows are the same.
+pub proof fn rows_alike(rows: [Row], case: Case, skipped: Int, others: [Row], other: Case) {
+  require are_rows_of(rows, case), are_rows_of(others, other), case.has_terms_of(other)
+  require 0 <= skipped < rows.size, rows[skipped].opens_like(others[0])
+  require other.receipts() == dated_from(others[0].month, case.receipts())
+  claim others == rows[skipped..]
+
+  months_are_counted(rows)
+  months_are_counted(others)
+  prove skipped + others.size == rows.size
+  prove every at in 0..others.size { others[at] == rows[skipped + at] } by {
+    rows_alike_at(rows, case, skipped, others, other, at)
+  }
+}
+
+proof fn rows_alike_at(rows: [Row], case: Case, skipped: Int, others: [Row], other: Case, at: Int) {
+  require are_rows_of(rows, case), are_rows_of(others, other), case.has_terms_of(other)
+  require 0 <= skipped, skipped + others.size == rows.size, rows[skipped].opens_like(others[0])
+  require other.receipts() == dated_from(others[0].month, case.receipts())
+  require 0 <= at < others.size
+  claim others[at] == rows[skipped + at]
+
+  if at > 0 { rows_alike_at(rows, case, skipped, others, other, at - 1) }
+  a = rows[skipped + at]
+  b = others[at]
+  months_are_counted(others)
+  prove a.opens_like(b)
+  row_has_its_receipts(rows, case.receipts(), skipped + at)
+  row_has_its_receipts(others, other.receipts(), at)
+  received_alike(
+    a.revised.receipts(),
+    b.revised.receipts(),
+    a.month,
+    others[0].month,
+    case.receipts(),
+  )
+  row_alike(a, b, case, other)
+}
