@@ -53,26 +53,32 @@ pub spec fn is_chained(rows: [Row], case: Case) -> Bool {
   }
 }
 
-// This month is the one after the opening balance's. Without one, no support is due before it in
-// either account.
+// By the end of this month, an order has begun, something was received, or the statement is over.
+spec fn has_begun(case: Case, month: YearMonth) -> Bool {
+  case.through <= month
+    or case.is_changed_on(month.last_day())
+    or (any order in case.old_orders { order.from.year_month() <= month })
+    or (any entry in case.payments { entry.date.year_month() <= month })
+    or (any entry in case.direct_expenses { entry.date.year_month() <= month })
+}
+
+// This month is the one after the opening balance's. Without one, it's the first by which the case
+// has begun, and no support is due before it in either account.
 pub spec fn is_start(first: YearMonth, case: Case) -> Bool {
   if case.opening_balance is some(opening) { return opening.month.months_until(first) == 1 }
-  every month: YearMonth {
+  has_begun(case, first) and every month: YearMonth {
     if month < first {
-      case.old_support(month) == 0 and case.revised_support(month) == 0
+      not has_begun(case, month)
+        and case.old_support(month) == 0
+        and case.revised_support(month) == 0
     }
   }
 }
 
 // The account starts straight after the opening balance, or else with the first order or receipt.
-fn first_month(case: Case, receipts: [Receipt]) -> YearMonth {
-  proved require if case.opening_balance is some(opening) {
-    opening.month < case.through
-      and every receipt in receipts { opening.month < receipt.date.year_month() }
-  }
-
+fn first_month(case: Case) -> YearMonth {
+  proved require if case.opening_balance is some(opening) { opening.month < case.through }
   claim result <= case.through
-  claim every receipt in receipts { result <= receipt.date.year_month() }
   claim is_start(result, case)
 
   if case.opening_balance is some(opening) {
@@ -81,7 +87,13 @@ fn first_month(case: Case, receipts: [Receipt]) -> YearMonth {
 
   var first = min(case.through, case.effective_date().year_month())
   for order in case.old_orders { first = min(first, order.from.year_month()) }
-  for receipt in receipts { first = min(first, receipt.date.year_month()) }
+  for entry in case.payments { first = min(first, entry.date.year_month()) }
+  for entry in case.direct_expenses { first = min(first, entry.date.year_month()) }
+  prove has_begun(case, first)
+  prove every month: YearMonth { month >= first or not has_begun(case, month) } by {
+    prove (month.last_day() >= case.effective_date()) == case.is_changed_on(month.last_day())
+  }
+
   prove first <= case.effective_date().year_month()
   prove every order in case.old_orders { first <= order.from.year_month() }
   prove every month: YearMonth {
@@ -155,7 +167,11 @@ pub fn compare(case: Case) -> List<Row> {
   receipts = case.receipts().sorted_by(receipt => receipt.date)
   start = case.opening_balance?.balance() else Balance {}
 
-  var rows = List<Row>(), month = first_month(case, receipts), applied = 0
+  var rows = List<Row>(), month = first_month(case), applied = 0
+  prove every receipt in case.receipts() { month <= receipt.date.year_month() } by {
+    starts_in_time(case, month, receipt)
+  }
+
   var original_balance = start, revised_balance = start
   loop {
     decreases month.months_until(case.through)

@@ -283,3 +283,23 @@ pub proof fn partway_loses_nothing(
   comparison.rows_alike(whole.months, case, at + 1, rest.months, partway)
   same_schedule(case, partway, whole.months[whole.months.size - 1].revised.closing)
 }
+
+// `certified_balances` never changes a month or the schedule.
+pub proof fn checking_changes_nothing(
+  case: Case,
+  before: Recalculation,
+  checked: Case,
+  after: Recalculation,
+) {
+  require recalculate(case) == before, recalculate(checked) == after
+  require case.has_terms_of(checked), case.opening_balance == checked.opening_balance
+  require case.payments == checked.payments, case.direct_expenses == checked.direct_expenses
+  require case.receipts() == checked.receipts()
+
+  claim after.months == before.months and after.schedule == before.schedule
+
+  comparison.same_start(case, before.months[0].month, checked, after.months[0].month)
+  comparison.receipts_start_with(before.months, case.receipts())
+  comparison.rows_alike(before.months, case, 0, after.months, checked)
+  same_schedule(case, checked, before.months[before.months.size - 1].revised.closing)
+}

@@ -195,3 +195,33 @@ proof fn rows_alike_at(rows: [Row], case: Case, skipped: Int, others: [Row], oth
   )
   row_alike(a, b, case, other)
 }
+
+// A case has only one first month, which its later certified balances have no part in.
+pub proof fn same_start(case: Case, first: YearMonth, other: Case, other_first: YearMonth) {
+  require case.has_terms_of(other), case.opening_balance == other.opening_balance
+  require case.payments == other.payments, case.direct_expenses == other.direct_expenses
+  require is_start(first, case), is_start(other_first, other)
+  claim first == other_first
+
+  prove has_begun(case, first) == has_begun(other, first)
+  prove has_begun(case, other_first) == has_begun(other, other_first)
+}
+
+// No receipt is dated before the first row.
+pub proof fn receipts_start_with(rows: [Row], supplied: [Receipt]) {
+  require rows.size > 0, is_dated(rows), is_in_sequence(rows, supplied)
+  claim dated_from(rows[0].month, supplied) == supplied
+
+  months_are_counted(rows)
+  applied = rows.flat_map(row => row.revised.receipts())
+  prove is_permutation(applied, supplied)
+  prove every each in applied { each.date.year_month() >= rows[0].month }
+  prove every each in supplied { each.date.year_month() >= rows[0].month }
+}
+
+proof fn starts_in_time(case: Case, first: YearMonth, receipt: Receipt) {
+  require case.is_consistent(), is_start(first, case), case.receipts().has(receipt)
+  claim first <= receipt.date.year_month()
+
+  prove has_begun(case, receipt.date.year_month())
+}
