@@ -34,14 +34,16 @@ pub fn print_differences(case_json: Str) {
 
 ## A case
 
-See examples/ for three whole cases. A field marked `?` may be left out.
+See examples/ for five whole cases. A field marked `?` may be left out.
 
 | Field | Holds |
 |-|-|
 | `children` | Each child's `name`, `support_ends` (the last day it's due) and `support_starts?` |
 | `old_orders`, `new_orders` | Each order's `from` date and `monthly` amount: `{"per_child": {"Ana": 250}}`, `{"by_count": [600, 900]}` (for one child, two, …) or `{"undivided": 500}`. The last two may have `covers?`, below |
 | `filed` | The date when the change was applied for |
+| `opening_balance?` | A certified balance to start from, below |
 | `payments?`, `direct_expenses?` | Each one's `id`, `date` and `amount`. List only approved expenses, which count as support paid |
+| `certified_balances?` | Later certified balances to check against, in any order |
 | `through` | The statement's last month. The schedule starts in the next |
 | `rules` | The local rules, below |
 
@@ -68,12 +70,41 @@ same goes for a child whose `support_starts` is on or before the order's date.
 
 NOTES.md has the details of rounding, timing and refusals.
 
+## Certified balances
+
+A certified balance is what the support agency says stood at the end of a `month`. Its `arrears?`,
+`interest?` and `credit?` are each 0 if left out, and it can't have both a credit and a debt. These are
+from examples/certified_balances.json:
+
+    "opening_balance": {"month": "2025-12", "arrears": 1000, "interest": 250},
+    "certified_balances": [{"month": "2026-04", "arrears": 900, "interest": 284}, …],
+
+**To start from one,** give it as `opening_balance`. Both accounts open with it in the next month, and
+its arrears bear interest from then on. Still list the old orders that set the later amounts, but leave
+out the payments and expenses up to the end of its month, which it already counts. That month has to be
+before both `through` and the effective date's month, so a change that reaches further back needs an
+earlier balance.
+
+**To check against later ones,** list them in `certified_balances`, at most one a month, after any
+opening balance and up to `through`. Each is compared with the old account at the end of its month, so
+**a later balance must be from before the agency entered the change.** One from after that will show
+the change itself as a difference. The result's `checks` has each one's `month`, `certified` and
+`calculated`, and the report says:
+
+    2026-04: differs by 100.00
+      Certified: 1,184.00 owed (900.00 arrears, 284.00 interest)
+      Calculated: 1,084.00 owed (800.00 arrears, 284.00 interest)
+
+A check `agrees()` only if arrears, interest and credit each match. Its `gap()` is the certified net
+balance less the calculated one. A difference isn't a refusal, and changes no figure.
+
 ## What's proved
 
 The main claims are on `recalculate`, in src/recalculation.stet. It never panics or loops forever, so
 every case gets a result or a refusal. It objects to a case's facts exactly when they have one of the
-faults that NOTES.md lists, such as a repeated id, or a `covers` that's faulty or missing where it's
-needed. Whenever it returns a result, all of this holds.
+faults that NOTES.md lists, such as a repeated id, a `covers` that's faulty or missing where it's
+needed, or a payment that the opening balance already counts. Whenever it returns a result, with an
+opening balance or without, all of this holds.
 
 **The change**
 - It takes effect on the first day that both the new orders and the local rules allow, and no later.
@@ -81,7 +112,18 @@ needed. Whenever it returns a result, all of this holds.
   account keeps the old amount for each day before the effective date, even in that date's month, and
   uses the new orders from then on. Under `whole_month`, only the 1st counts.
 - In every month before the one with the effective date, the two accounts are identical.
-- Both start empty and run month by month to `through`. No month with support is left out.
+- Both run month by month to `through`. Without an opening balance they start empty, and no month with
+  support is left out.
+
+**Certified balances**
+- An opening balance is counted exactly once. Both accounts open with it in the next month, each later
+  month opens as the last one closed, and no payment or expense is from its month or before.
+- Starting partway loses nothing. If a month's closing balance takes the place of the payments and
+  expenses up to then, and that case gets a result too, every later month and the schedule are the same.
+- Each of `certified_balances` gets one check, in month order, which holds the old account's closing
+  balance for that month, or nothing owed if the statement starts later.
+- Two cases that differ only in `certified_balances`, and both get a result, have the same months and
+  schedule.
 
 **Whom an order covers**
 - A child whom an order doesn't cover never changes what it charges, in either account or in the
@@ -120,23 +162,30 @@ needed. Whenever it returns a result, all of this holds.
   `by_count` order lacks, or for a total above 10^15. That a missing amount is refused, and isn't
   charged as nothing, is only tested.
 - They take the facts as given. A payment that's listed under two ids counts twice, and one with a
-  mistyped year is applied in that year.
+  mistyped year is applied in that year. An opening balance is taken to be right.
 - They show that the code follows NOTES.md, and not that those rules are the law anywhere.
 
 ## What's checked at run time
 
-- An amount is from 0 to 10^15, a priority names each debt once, and there's at least one new order.
-  These are conditions on types, which are tested as a case is read.
+- An amount is from 0 to 10^15, a priority names each debt once, there's at least one new order, and no
+  certified balance has both a credit and a debt. These are conditions on types, which are tested as a
+  case is read.
 
 ## What's only tested
 
 - That consistent cases get a result, that a missing `by_count` amount or too large a total is
   refused, and which reason a refusal gives.
 - That a child whom an order doesn't cover never gets it refused for a missing amount.
+- That a case which gets a result still gets one when it starts partway, or has certified balances to
+  check. Starting partway is also tested without the old orders that had been replaced by then.
+- That a `by_count` order needs no amount up to the opening balance's month.
 - That a parent who follows the schedule gets a later statement with the balance that it promised.
 - That less support never leaves the paying parent owing more, nor more support less.
-- Each row's `difference()`, the JSON, the printed report and the exit codes.
-- Size: a history of 9,999 years and 240,000 payments, which takes about a second.
+- Each row's `difference()`, each check's `agrees()` and `gap()`, the JSON, the printed report and the
+  exit codes.
+- Size: a history of 9,999 years and 240,000 payments, which takes about a second, and the same with
+  a certified balance for every month.
 
 As a check on the claims themselves, generated cases are compared with an independent day-by-day
-model. They have up to three children and 24 months, and every kind of order and local rule.
+model. They have up to three children and 24 months, or 36 from an opening balance, and every kind of
+order and local rule.
