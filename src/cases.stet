@@ -453,8 +453,6 @@ pub proof fn same_support(case: Case, other: Case, month: YearMonth) {
   require case.has_terms_of(other)
   claim case.old_support(month) == other.old_support(month)
   claim case.revised_support(month) == other.revised_support(month)
-
-  prove every day: Date { case.revised_cents_on(day) == other.revised_cents_on(day) }
 }
 
 // Nothing is due before the first order takes effect.

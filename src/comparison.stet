@@ -94,8 +94,6 @@ fn first_month(case: Case) -> YearMonth {
     prove (month.last_day() >= case.effective_date()) == case.is_changed_on(month.last_day())
   }
 
-  prove first <= case.effective_date().year_month()
-  prove every order in case.old_orders { first <= order.from.year_month() }
   prove every month: YearMonth {
     if month < first {
       case.old_support(month) == 0 and case.revised_support(month) == 0

@@ -35,7 +35,6 @@ proof fn sorting_orders(applied: [Receipt], supplied: [Receipt]) {
     every earlier in 0..later { goes_first(supplied, applied[earlier], applied[later]) }
   } by {
     dates_rise(applied, earlier, later)
-    tied_items_kept_order(applied, supplied, earlier, later, (a, b) => a.date < b.date)
   }
 }
 
@@ -47,18 +46,6 @@ proof fn dates_rise(applied: [Receipt], earlier: Int, later: Int) {
   if earlier < later { dates_rise(applied, earlier, later - 1) }
 }
 
-proof fn middle_is_ordered(
-  front: [Receipt],
-  middle: [Receipt],
-  back: [Receipt],
-  supplied: [Receipt],
-) {
-  require is_ordered(front + middle + back, supplied)
-  claim is_ordered(middle, supplied)
-
-  prove every at in 0..middle.size { (front + middle + back)[front.size + at] == middle[at] }
-}
-
 proof fn row_has_its_receipts(rows: [Row], supplied: [Receipt], at: Int) {
   require is_dated(rows), is_in_sequence(rows, supplied), 0 <= at < rows.size
   claim are_receipts_of(rows[at].revised.receipts(), rows[at].month, supplied)
@@ -68,15 +55,10 @@ proof fn row_has_its_receipts(rows: [Row], supplied: [Receipt], at: Int) {
   back = rows[at + 1..].flat_map(row => row.revised.receipts())
   received = rows[at].revised.receipts()
   months_are_counted(rows)
-  prove rows == rows[..at] + [rows[at]] + rows[at + 1..]
   prove applied == front + received + back
   sorting_orders(applied, supplied)
-  middle_is_ordered(front, received, back, supplied)
-  prove is_permutation(applied, supplied)
   prove every each in front { each.date.year_month() != rows[at].month }
   prove every each in back { each.date.year_month() != rows[at].month }
-  prove every each in received { applied.has(each) }
-  prove every each in supplied { applied.has(each) }
 }
 
 spec fn has_no_repeats(supplied: [Receipt]) -> Bool {
@@ -114,9 +96,10 @@ proof fn received_alike(
 
   order_is_strict(a, supplied)
   order_is_strict(b, supplied)
-  prove every each in a { dated_from(from, supplied).has(each) }
   prove every each in a { b.has(each) }
   prove every each in b { a.has(each) }
+
+  // The same receipts have only one strict order.
   same_members_sorted(a, b, (x, y) => goes_first(supplied, x, y))
 }
 
@@ -166,7 +149,6 @@ pub proof fn rows_alike(rows: [Row], case: Case, skipped: Int, others: [Row], ot
 
   months_are_counted(rows)
   months_are_counted(others)
-  prove skipped + others.size == rows.size
   prove every at in 0..others.size { others[at] == rows[skipped + at] } by {
     rows_alike_at(rows, case, skipped, others, other, at)
   }
@@ -184,6 +166,8 @@ proof fn rows_alike_at(rows: [Row], case: Case, skipped: Int, others: [Row], oth
   b = others[at]
   months_are_counted(others)
   prove a.opens_like(b)
+
+  // Each row has just its month's receipts, so the two have the same ones.
   row_has_its_receipts(rows, case.receipts(), skipped + at)
   row_has_its_receipts(others, other.receipts(), at)
   received_alike(
@@ -202,9 +186,6 @@ pub proof fn same_start(case: Case, first: YearMonth, other: Case, other_first: 
   require case.payments == other.payments, case.direct_expenses == other.direct_expenses
   require is_start(first, case), is_start(other_first, other)
   claim first == other_first
-
-  prove has_begun(case, first) == has_begun(other, first)
-  prove has_begun(case, other_first) == has_begun(other, other_first)
 }
 
 // No receipt is dated before the first row.
@@ -215,10 +196,9 @@ pub proof fn receipts_start_with(rows: [Row], supplied: [Receipt]) {
   months_are_counted(rows)
   applied = rows.flat_map(row => row.revised.receipts())
   prove is_permutation(applied, supplied)
-  prove every each in applied { each.date.year_month() >= rows[0].month }
-  prove every each in supplied { each.date.year_month() >= rows[0].month }
 }
 
+// A statement starts early enough for every receipt.
 proof fn starts_in_time(case: Case, first: YearMonth, receipt: Receipt) {
   require case.is_consistent(), is_start(first, case), case.receipts().has(receipt)
   claim first <= receipt.date.year_month()

@@ -9,12 +9,9 @@ pub proof fn is_determined(a: Statement, b: Statement, priority: Priority, rate:
   claim a.full_interest(rate) == b.full_interest(rate)
   claim if a.interest_charged == b.interest_charged { a == b }
 
-  prove a.applications.size == b.applications.size
   prove every at in 0..a.applications.size { a.applications[at] == b.applications[at] } by {
     applied_alike(a, b, priority, at)
   }
-
-  prove a.applications == b.applications
 }
 
 proof fn applied_alike(a: Statement, b: Statement, priority: Priority, at: Int) {
@@ -25,16 +22,4 @@ proof fn applied_alike(a: Statement, b: Statement, priority: Priority, at: Int) 
   claim a.applications[at] == b.applications[at]
 
   if at > 0 { applied_alike(a, b, priority, at - 1) }
-  x = a.applications[at]
-  y = b.applications[at]
-  prove a.receipts()[at] == b.receipts()[at]
-  prove x.receipt == y.receipt
-  prove x.owed == y.owed
-  split_alike(x.split, y.split, x.receipt.amount, x.owed, priority)
-}
-
-proof fn split_alike(a: Split, b: Split, amount: Amount, owed: Debts, priority: Priority) {
-  require a.adds_up_to(amount), a.follows(priority, owed)
-  require b.adds_up_to(amount), b.follows(priority, owed)
-  claim a == b
 }
