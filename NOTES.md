@@ -1,5 +1,12 @@
 # Notes
 
+## Open question
+**Should an expense that's marked `approved_with_change` count if it's dated before the effective
+date's month?** Applying it on its date, like any other expense, would change a month that rule 1
+protects, and leaving it out would break rule 13. So for now the case is refused. It could instead be
+applied on the effective date, but that sets a date, and so an amount of interest, that the court
+didn't give. Rule 10 would then need an exception too, since no opening balance counts that expense.
+
 ## Rules that must always hold
 1. No month before the permitted effective date changes.
 2. Every payment is applied exactly once, and in full.
@@ -16,6 +23,8 @@
     before both the effective date's month and `through`, with that month's closing balance: every
     later month and the schedule stay the same.
 11. `certified_balances` never changes a month or the schedule.
+12. A marked expense never changes a balance of the old account, or a check.
+13. Whenever there's a result, each marked expense is counted exactly once, in full, in the new account.
 
 ## Other rules
 - Without an `opening_balance`, the account starts empty, in the month of the first order or payment.
@@ -39,7 +48,12 @@
   earlier months that are still unpaid then. Neither interest nor credit earns interest.
 - Prorated support and interest are each rounded once a month, to the nearest cent, with halves up.
 - An approved direct expense is money that the paying parent spent on the children, and counts as
-  support paid. It's applied like a payment on its date, in both accounts, and is never an extra cost.
+  support paid. It's applied like a payment on its date, and is never an extra cost. It counts in both
+  accounts, unless it's marked `approved_with_change`. Then the old account neither counts nor lists it.
+- A waiver caps the new account's interest at what the old account charges, without any marked expense.
+- In the report, Received is what the new account received. A marked expense's Kind is
+  `expense (new order)`, and it has no `was` line. Any other payment or expense has one exactly when
+  the two accounts apply it differently.
 - Payments and expenses are applied by date. On the same day, payments come first, as they're listed.
 - Credit is used at the end of a month, for the support that the month's payments didn't cover.
 - The protected minimum covers only the months after the statement. In a past month, credit covers
@@ -57,6 +71,10 @@
 - A case is refused if an `undivided` or `by_count` order has no `covers`, and a child's
   `support_starts` is after that order's own `from`. That holds even if the order is never in force,
   or the local rules move its date. The refusal names the first such order and child, old orders first.
+- A case is refused if a payment is marked `approved_with_change`, though it may say `false`.
+- A case is refused if a marked expense is dated before the effective date's month, even where the
+  local rules moved that date. Any day of that month will do. This is reported ahead of a clash with
+  the opening balance, which doesn't count a marked expense.
 - A case is refused if its opening balance's month isn't before `through`, or if the effective date, a
   payment or an expense is in or before that month. The effective date is reported ahead of a payment,
   since the earlier balance that it calls for may need that payment.
