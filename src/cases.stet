@@ -11,7 +11,15 @@ import ./orders { cents_on, Child, Order, prorated, Proration }
 import ./recovery
 
 // A payment, or an approved direct expense.
-pub data Entry { id: Text, date: Date, amount: Amount }
+pub data Entry {
+  id: Text,
+  date: Date,
+  amount: Amount,
+
+  // Marks an expense that the court approved in the ruling that changed the order. The agency's
+  // record doesn't have it yet, so only the new account counts it.
+  approved_with_change: Bool = false,
+}
 
 // What the support agency says stood at the end of a month.
 pub data CertifiedBalance {
@@ -92,6 +100,8 @@ pub type Problem =
   | repeated_id(Text)
   | after_statement(Text)
   | waiver_after_statement
+  | marked_payment(Text)
+  | marked_before_change(id: Text, effective_date: Date)
   | opening_not_before_through(YearMonth)
   | change_before_opening(effective_date: Date, opening: YearMonth)
   | receipt_before_opening(Text)
@@ -116,6 +126,10 @@ pub Problem is Shown {
       :repeated_id(id) => "two payments or expenses have the id {id}"
       :after_statement(id) => "{id} is dated after the statement's last month"
       :waiver_after_statement => "no_extra_interest_through is after the statement's last month"
+      :marked_payment(id) => "{id} is a payment, so it can't be approved_with_change"
+      :marked_before_change(id, date) => {
+        "{id} is approved_with_change, but its month is before the change takes effect on {date}"
+      }
       :opening_not_before_through(month) => {
         "the opening balance is for {month}, which isn't before the statement's last month"
       }
@@ -137,13 +151,21 @@ pub Problem is Shown {
 }
 
 fn Entry.receipt(self, source: Source) -> Receipt {
-  Receipt { id: @id, source, date: @date, amount: @amount }
+  Receipt {
+    id: @id,
+    source,
+    date: @date,
+    amount: @amount,
+    approved_with_change: @approved_with_change,
+  }
 }
 
 // The payments and then the direct expenses, as they were supplied.
 pub fn Case.receipts(self) -> List<Receipt> {
-  claim result.map(each => (each.id, each.date, each.amount))
-    == (@payments + @direct_expenses).map(each => (each.id, each.date, each.amount))
+  claim result.map(each => (each.id, each.date, each.amount, each.approved_with_change))
+    == (@payments + @direct_expenses).map(
+      each => (each.id, each.date, each.amount, each.approved_with_change)
+    )
   claim every at, each in result { (each.source == :payment) == (at < @payments.size) }
 
   @payments.map(entry => entry.receipt(:payment))
@@ -161,6 +183,7 @@ pub spec fn Case.is_consistent(self) -> Bool {
     and receipts_are_consistent(@receipts(), @through)
     and settles_who_is_covered(@old_orders, @children)
     and settles_who_is_covered(@new_orders, @children)
+    and @marks_follow_change()
     and @opening_comes_first()
     and @can_check(@certified_balances)
 }
@@ -206,6 +229,14 @@ spec fn receipts_are_consistent(receipts: [Receipt], through: YearMonth) -> Bool
     receipt.date.year_month() <= through
       and every earlier in 0..at { receipts[earlier].id != receipt.id }
   }
+}
+
+// Only expenses are marked, and only in months that the change reaches.
+spec fn Case.marks_follow_change(self) -> Bool {
+  (every payment in @payments { not payment.approved_with_change })
+    and every expense in @direct_expenses {
+      if expense.approved_with_change { @is_changed_on(expense.date.year_month().last_day()) }
+    }
 }
 
 // An opening balance's month is over before the statement's last month, the change and any receipt.
@@ -266,8 +297,27 @@ pub fn Case.validate(self) fails Problem {
 
   require_covers(@old_orders, :old_orders, @children)
   require_covers(@new_orders, :new_orders, @children)
+
+  // This comes before the opening balance, which would wrongly be said to count a marked expense.
+  @validate_marks()
   @validate_opening()
   @validate_certified()
+}
+
+fn Case.validate_marks(self) {
+  claim succeeds == @marks_follow_change()
+
+  for payment in @payments {
+    if payment.approved_with_change { fail Problem.marked_payment(payment.id) }
+  }
+
+  // No month before the effective date may change, so the new account couldn't count one there.
+  effective = @effective_date()
+  for expense in @direct_expenses {
+    if expense.approved_with_change and expense.date.year_month() < effective.year_month() {
+      fail Problem.marked_before_change(expense.id, effective)
+    }
+  }
 }
 
 fn Case.validate_opening(self) {

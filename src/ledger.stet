@@ -14,7 +14,13 @@ pub type Rate = Decimal(3) where it >= 0
 pub type Source = payment | direct_expense
 
 // Anything that counts as support paid.
-pub data Receipt { id: Text, source: Source, date: Date, amount: Amount }
+pub data Receipt {
+  id: Text,
+  source: Source,
+  date: Date,
+  amount: Amount,
+  approved_with_change: Bool = false,
+}
 
 // Where the account stands between two months.
 pub data Balance { arrears: Amount = 0, interest: Amount = 0, credit: Amount = 0 }

@@ -31,6 +31,12 @@ const opening_balance_json: Str = embed "../examples/opening_balance.json"
 // January to April, with 200 more in February, and is lowered to 400 with effect from March.
 pub fn opened_in_debt() -> Case { json.decode_strict<Case>(opening_balance_json) }
 
+const approved_with_change_json: Str = embed "../examples/approved_with_change.json"
+
+// The same, with fees of 300 on March 20 that were approved with the change. The agency has
+// certified April's balance without them.
+pub fn with_marked_fees() -> Case { json.decode_strict<Case>(approved_with_change_json) }
+
 // Support of 500 was paid in full from January to June, and is changed with effect from March.
 pub fn changed_to(amount: Amount) -> Case {
   Case {

@@ -9,6 +9,7 @@ const new_child: Str = embed "../../examples/new_child.json"
 const opening_balance: Str = embed "../../examples/opening_balance.json"
 const certified_balances: Str = embed "../../examples/certified_balances.json"
 const certified_balances_report: Str = embed "../../examples/certified_balances.txt"
+const approved_with_change: Str = embed "../../examples/approved_with_change.json"
 
 fn with_tool(scene: fn()) {
   scenarios.run(main, autostart: false, files: [("case.json", decrease)], scene)
@@ -203,5 +204,42 @@ test "an opening balance with a debt may have a credit of 0, but no more" with s
     zero_credit = run_command("--json", input: opening_balance.replace("250", `250, "credit": 0`))
     expect zero_credit.exit_code == 0
     expect zero_credit == run_command("--json", input: opening_balance)
+  })
+}
+
+test "a faulty mark or marked expense exits with 1, and says why" with scenarios {
+  with_tool(() => {
+    expect_refusal(
+      `"id": "p3"`,
+      `"id": "p3", "approved_with_change": true`,
+      `"p3" is a payment, so it can't be approved_with_change`,
+      approved_with_change,
+    )
+    expect_refusal(
+      "2026-03-20",
+      "2026-05-01",
+      `"fees" is dated after the statement's last month`,
+      approved_with_change,
+    )
+    expect_refusal("fees", "p3", "two payments or expenses have the id p3", approved_with_change)
+    expect_refusal(
+      "true",
+      `"yes"`,
+      `"direct_expenses[0].approved_with_change": must be true or false`,
+      approved_with_change,
+    )
+    expect_refusal(
+      "2026-03-20",
+      "2026-02-28",
+      `"fees" is approved_with_change, but its month is before the change takes effect on 2026-03-01`,
+      approved_with_change,
+    )
+  })
+}
+
+test "a payment may say that it isn't marked" with scenarios {
+  with_tool(() => {
+    unmarked = decrease.replace(`"id": "may"`, `"id": "may", "approved_with_change": false`)
+    expect run_command("", input: unmarked) == CommandResult { stdout: decrease_report }
   })
 }
