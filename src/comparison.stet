@@ -15,9 +15,14 @@ pub data Row { month: YearMonth, original: Statement, revised: Statement }
 // How much more the paying parent owes at the end of the month because of the change.
 pub fn Row.difference(self) -> Money { @revised.closing.net() - @original.closing.net() }
 
-// Both statements apply the same receipts by the order of priority, and both balance.
+pub spec fn unmarked(receipts: [Receipt]) -> [Receipt] {
+  receipts.filter(receipt => not receipt.approved_with_change)
+}
+
+// Both statements apply the same receipts, except that the original leaves out the marked ones.
+// Both go by the order of priority, and both balance.
 pub spec fn Row.is_sound(self, priority: Priority) -> Bool {
-  @original.receipts() == @revised.receipts()
+  @original.receipts() == unmarked(@revised.receipts())
     and @original.is_sound(priority)
     and @revised.is_sound(priority)
 }
@@ -191,10 +196,11 @@ pub fn compare(case: Case) -> List<Row> {
     invariant revised_balance == (rows.last()?.revised.closing else start)
 
     received = dated_up_to(month, receipts[applied..])
+    on_record = received.filter(receipt => not receipt.approved_with_change)
     old_support = support_for(month, case.old_orders, case.children, rules.proration)
-    original = run_month(original_balance, old_support, received, rules.priority, rate)
+    original = run_month(original_balance, old_support, on_record, rules.priority, rate)
 
-    // Before the effective date, the original statement stands as it is.
+    // Before the effective date, nothing is marked, and the original statement stands as it is.
     proof cases.earlier_support_stands(case, month)
     revised = if month < effective_month {
       original

@@ -1,6 +1,102 @@
 // Tests expenses that are marked as approved with the change, from a whole case to its result.
+import ./allocation { Debts, Split }
+import ./cases { Case }
+import ./ledger { Balance, Statement }
 import ./recalculation { recalculate }
-import ./samples { date, with_marked_fees }
+import ./samples { date, entry, flat_order, month, opened_in_debt, owing, with_marked_fees }
+
+// Each account has a statement for January, February, March and April.
+fn old_account(case: Case) -> List<Statement> { recalculate(case).months.map(row => row.original) }
+
+fn new_account(case: Case) -> List<Statement> { recalculate(case).months.map(row => row.revised) }
+
+fn closings_from_march(account: [Statement]) -> List<Balance> {
+  account[2..].map(statement => statement.closing)
+}
+
+fn ids(statement: Statement) -> List<Text> { statement.applications.map(each => each.receipt.id) }
+
+fn splits(statement: Statement) -> List<Split> { statement.applications.map(each => each.split) }
+
+fn paying(paid: Debts) -> Split { Split { paid, surplus: 0 } }
+
+test "a marked expense counts in the new account alone, so the agency's balance agrees" {
+  case = with_marked_fees()
+  expect old_account(case) == old_account(opened_in_debt())
+  expect closings_from_march(old_account(case)) == [owing(800, 276), owing(800, 284)]
+  expect closings_from_march(new_account(case)) == [owing(300, 271), owing(100, 272)]
+
+  result = recalculate(case)
+  expect result.checks.map(check => check.agrees()) == [true]
+  expect result.schedule is :catch_up(plan)
+    and plan.installments.map(each => "{each.month} {each.extra}")
+      == ["2026-05 186.00", "2026-06 186.00"]
+}
+
+test "an expense that isn't marked counts in both accounts" {
+  var case = with_marked_fees()
+  case.direct_expenses = [entry("fees", "2026-03-20", 300)]
+  expect old_account(case)[3].closing == owing(500, 278)
+  expect recalculate(case).checks.map(check => check.gap()) == [306]
+
+  var marked = recalculate(with_marked_fees())
+  marked.months[2].revised.applications[1].receipt.approved_with_change = false
+  expect new_account(case) == marked.months.map(row => row.revised)
+  expect recalculate(case).schedule == marked.schedule
+}
+
+test "a marked expense that comes first frees a payment for arrears" {
+  var case = with_marked_fees()
+  case.direct_expenses[0].date = date("2026-03-02")
+  expect old_account(case) == old_account(with_marked_fees())
+  expect closings_from_march(new_account(case)) == [owing(300, 271), owing(100, 272)]
+  expect splits(new_account(case)[2])
+    == [paying(Debts { current: 300 }), paying(Debts { current: 100, arrears: 500 })]
+}
+
+test "a marked expense can clear the debt and become credit" {
+  var case = with_marked_fees()
+  case.direct_expenses[0].date = date("2026-04-10")
+  case.direct_expenses[0].amount = 1500
+  expect old_account(case) == old_account(with_marked_fees())
+
+  april = new_account(case)[3]
+  expect splits(april)[1] == Split { paid: Debts { arrears: 400, interest: 274 }, surplus: 826 }
+  expect april.closing == Balance { credit: 826 }
+  expect recalculate(case).schedule is :recovery(plan)
+    and plan.deductions.map(each => "{each.month} {each.deducted}")
+      == ["2026-05 250.00", "2026-06 250.00", "2026-07 250.00", "2026-08 76.00"]
+}
+
+test "the old account still applies an unmarked expense of the same day" {
+  var case = with_marked_fees()
+  case.direct_expenses.push(entry("coat", "2026-03-20", 100))
+  before = old_account(case)
+  after = new_account(case)
+  expect ids(before[2]) == ["p3", "coat"]
+  expect ids(after[2]) == ["p3", "fees", "coat"]
+  expect splits(before[2]).last() == paying(Debts { arrears: 100 })
+  expect splits(after[2]).last() == paying(Debts { arrears: 100 })
+  expect (before[3].closing, after[3].closing) == (owing(700, 282), owing(0, 270))
+}
+
+test "a waiver's cap is the old account's interest without the marked expense" {
+  var case = with_marked_fees()
+  case.new_orders = [flat_order("2026-03-01", 900)]
+  case.direct_expenses[0].amount = 200
+  case.rules.no_extra_interest_through = month("2026-04")
+  expect old_account(case) == old_account(with_marked_fees())
+  expect splits(new_account(case)[2])[1] == paying(Debts { current: 200 })
+  expect closings_from_march(new_account(case)) == [owing(900, 276), owing(1200, 284)]
+}
+
+test "a marked expense may be on any day of the effective date's month" {
+  var case = with_marked_fees()
+  case.filed = date("2026-03-31")
+  case.direct_expenses[0].date = date("2026-03-01")
+  expect ids(old_account(case)[2]) == ["p3"]
+  expect ids(new_account(case)[2]) == ["fees", "p3"]
+}
 
 test "a payment can't be marked" {
   var case = with_marked_fees()

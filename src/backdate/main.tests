@@ -10,6 +10,7 @@ const opening_balance: Str = embed "../../examples/opening_balance.json"
 const certified_balances: Str = embed "../../examples/certified_balances.json"
 const certified_balances_report: Str = embed "../../examples/certified_balances.txt"
 const approved_with_change: Str = embed "../../examples/approved_with_change.json"
+const approved_with_change_report: Str = embed "../../examples/approved_with_change.txt"
 
 fn with_tool(scene: fn()) {
   scenarios.run(main, autostart: false, files: [("case.json", decrease)], scene)
@@ -33,6 +34,8 @@ test "the examples print their reports" with scenarios {
     expect run_command("", input: increase) == CommandResult { stdout: increase_report }
     expect run_command("", input: certified_balances)
       == CommandResult { stdout: certified_balances_report }
+    expect run_command("", input: approved_with_change)
+      == CommandResult { stdout: approved_with_change_report }
   })
 }
 
@@ -241,5 +244,27 @@ test "a payment may say that it isn't marked" with scenarios {
   with_tool(() => {
     unmarked = decrease.replace(`"id": "may"`, `"id": "may", "approved_with_change": false`)
     expect run_command("", input: unmarked) == CommandResult { stdout: decrease_report }
+  })
+}
+
+test "an expense whose mark is false or left out is reported as any other" with scenarios {
+  with_tool(() => {
+    left_out = approved_with_change.replace(`, "approved_with_change": true`, "")
+    report = run_command("", input: left_out)
+    expect report.stdout.contains("2026-04: differs by 306.00\n")
+    expect report.stdout.contains("2026-03-20  expense  fees  300.00")
+    expect run_command("", input: approved_with_change.replace("true", "false")) == report
+  })
+}
+
+test "the JSON has a marked expense in the new account alone, and says that it's marked"
+    with scenarios {
+  with_tool(() => {
+    answer = json.parse(run_command("--json", input: approved_with_change).stdout)
+    march = answer.at("months").item(2)
+    expect not march.at("original").json().contains("fees")
+    expect march.at("revised").at("applications").item(1).at("receipt").json()
+      == `{"id":"fees","source":"direct_expense","date":"2026-03-20","amount":300.00,`
+        + `"approved_with_change":true}`
   })
 }

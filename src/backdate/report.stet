@@ -105,17 +105,21 @@ fn split_cells(split: Split) -> List<Text> {
 fn receipts_table(months: [Row]) -> Text {
   var rows = List<List<Text>>()
   for row in months {
-    for at, each in row.revised.applications {
+    var old_at = 0  // The old account has the same receipts in the same order, bar the marked ones.
+    for each in row.revised.applications {
       receipt = each.receipt
       kind = match receipt.source {
         :payment => "payment"
+        :direct_expense if receipt.approved_with_change => "expense (new order)"
         :direct_expense => "expense"
       }
 
       label: List<Text> = ["{receipt.date}", kind, receipt.id, figure(receipt.amount)]
       rows.push(label + split_cells(each.split))
+      if receipt.approved_with_change { continue }
 
-      earlier = row.original.applications.get(at) else panic("both statements have each receipt")
+      earlier = row.original.applications.get(old_at) else panic("both have each unmarked receipt")
+      old_at += 1
       if earlier.split != each.split {
         old_label: List<Text> = ["", "", "", "was"]
         rows.push(old_label + split_cells(earlier.split))

@@ -1,7 +1,7 @@
 // The proofs end at the result, so these tests read its figures back from what's printed.
 import backdate { CertifiedBalance, recalculate }
 import json
-import ../samples { certified, changed_to, date, month, opened_in_debt }
+import ../samples { certified, changed_to, date, entry, month, opened_in_debt, with_marked_fees }
 import ../sketches { Sketch }
 
 // The words of each line that starts with this label, without the label.
@@ -114,4 +114,18 @@ test "a check's gap counts a credit as negative" {
         Calculated: a credit of 200.00
     """
   expect render(recalculate(case)).contains("\n\n{expected}\n\n")
+}
+
+test "a marked expense has no `was` line, and doesn't disturb those of later receipts" {
+  var case = with_marked_fees()
+  case.direct_expenses[0].date = date("2026-03-02")
+  case.direct_expenses.push(entry("coat", "2026-03-20", 100))
+  expected = """
+    2026-03-02  expense (new order)  fees  300.00   300.00     0.00      0.00    0.00
+    2026-03-05  payment              p3    600.00   100.00   500.00      0.00    0.00
+                                              was   600.00     0.00      0.00    0.00
+    2026-03-20  expense              coat  100.00     0.00   100.00      0.00    0.00
+    2026-04-05  payment              p4    600.00   400.00   200.00      0.00    0.00
+    """
+  expect render(recalculate(case)).contains(expected)
 }
