@@ -1,9 +1,13 @@
 // Tests expenses that are marked as approved with the change, from a whole case to its result.
 import ./allocation { Debts, Split }
-import ./cases { Case }
+import ./cases { Case, Problem }
 import ./ledger { Balance, Statement }
+import ./money { Money }
 import ./recalculation { recalculate }
-import ./samples { date, entry, flat_order, month, opened_in_debt, owing, with_marked_fees }
+import ./samples {
+  certified, date, entry, flat_order, month, opened_in_debt, owing, with_marked_fees,
+}
+import ./sketches { Sketch }
 
 // Each account has a statement for January, February, March and April.
 fn old_account(case: Case) -> List<Statement> { recalculate(case).months.map(row => row.original) }
@@ -119,4 +123,53 @@ test "an opening balance isn't said to count a marked expense" {
   var case = with_marked_fees()
   case.direct_expenses[0].date = date("2025-12-31")
   expect recalculate(case) fails :marked_before_change("fees", date("2026-03-01"))
+}
+
+test "marked expenses leave the old account and its check alone, and are worth their full amount" (
+  sketch: Sketch,
+) {
+  var case = sketch.to_case()
+  case.certified_balances = [certified("{case.through}", owing(800, 284))]
+  after = recalculate(case)
+  marked = case.direct_expenses.filter(each => each.approved_with_change)
+
+  case.direct_expenses.retain(each => not each.approved_with_change)
+  before = recalculate(case)
+  expect after.months.map(row => row.original) == before.months.map(row => row.original)
+  expect after.checks == before.checks
+
+  // The paying parent gains what they spent, and no more but for the interest that it spares them.
+  var spared: Money = 0
+  for at, row in after.months {
+    without = before.months[at].revised
+    expect row.revised.interest_charged <= without.interest_charged
+    spared += without.interest_charged - row.revised.interest_charged
+    spent =
+      marked.filter(each => each.date.year_month() <= row.month).sum(each => each.amount.units)
+    expect row.revised.closing.net() == without.closing.net() - Money.units(spent) - spared
+  }
+}
+
+test "marking any expense is refused, or changes nothing in the new account but the mark" (
+  sketch: Sketch,
+  position: u8,
+) {
+  var case = sketch.to_case()
+  if case.direct_expenses.is_empty() { return }
+  case.rules.no_extra_interest_through = none  // Its cap comes from the old account.
+  before = recalculate(case)
+
+  at = Int(position) % case.direct_expenses.size
+  case.direct_expenses[at].approved_with_change = true
+  expense = case.direct_expenses[at]
+  is_early = expense.date.year_month() < before.effective_date.year_month()
+  after = recalculate(case) catch Problem(problem) {
+    expect is_early and problem == :marked_before_change(expense.id, before.effective_date)
+    return
+  }
+
+  expect not is_early
+  expect after.months.map(row => (splits(row.revised), row.revised.closing))
+    == before.months.map(row => (splits(row.revised), row.revised.closing))
+  expect after.schedule == before.schedule
 }

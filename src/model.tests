@@ -75,6 +75,7 @@ fn model_account(case: Case, months: [YearMonth], original: List<Figures>?) -> L
     var splits = List<(Text, [Int; 4])>()
     for today in period.first_day().through(period.last_day()) {
       for entry in (case.payments + case.direct_expenses).filter(each => each.date == today) {
+        if entry.approved_with_change and original is none { continue }
         var parts = [0, 0, 0, entry.amount.units]
         for debt in case.rules.priority {
           slot = match debt {
@@ -181,6 +182,12 @@ test "less support never leaves the paying parent owing more, nor more support l
   for row in recalculate(sketch.to_case()).months {
     if row.revised.support > row.original.support { never_raised = false }
     if row.revised.support < row.original.support { never_lowered = false }
+
+    // A marked expense lowers only the new account's debt, as less support would.
+    if row.revised.applications.any(each => each.receipt.approved_with_change) {
+      never_lowered = false
+    }
+
     if never_raised { expect row.difference() <= 0 }
     if never_lowered { expect row.difference() >= 0 }
   }

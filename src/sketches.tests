@@ -17,6 +17,7 @@ type Cents = Int where 0 <= it <= 90_000
 type Few = Int where 0 <= it <= 11
 type Thousandths = Int where 0 <= it <= 30_000
 type Kind = per_child | by_count | undivided
+type ReceiptKind = payment | expense | marked_expense
 
 // Between them, these meet an ordinary leap year and both kinds of century.
 table Start | year: Int {
@@ -59,7 +60,7 @@ pub data Sketch {
   filed: Day,
   months_back: MonthIndex?,
   opening: (Few, BalanceSketch)?,  // How many months earlier it is than it has to be.
-  receipts: List<(Day, Cents, Bool)>,
+  receipts: List<(Day, Cents, ReceiptKind)>,
   monthly_payment: (MonthIndex, Cents)?,  // Its first month, and its amount.
   proration: Proration,
   priority: Few,
@@ -172,9 +173,15 @@ pub fn Sketch.to_case(self) -> Case {
 
   through = @month_at(@last_month)
   statement_days = @day(0).through(through.last_day()).size
-  for at, (offset, amount, is_expense) in @receipts {
-    entry = Entry { id: "r{at}", date: @day(offset % statement_days), amount: cents(amount) }
-    if is_expense { direct_expenses.push(entry) } else { payments.push(entry) }
+  for at, (offset, amount, kind) in @receipts {
+    entry = Entry {
+      id: "r{at}",
+      date: @day(offset % statement_days),
+      amount: cents(amount),
+      approved_with_change: kind == :marked_expense,
+    }
+
+    if kind == :payment { payments.push(entry) } else { direct_expenses.push(entry) }
   }
 
   var case = Case {
@@ -188,9 +195,15 @@ pub fn Sketch.to_case(self) -> Case {
     rules: @to_rules(),
   }
 
+  // A mark before the change's month would be refused, so that expense is an ordinary one.
+  effective_month = case.effective_date().year_month()
+  for edit expense in case.direct_expenses {
+    if expense.date.year_month() < effective_month { expense.approved_with_change = false }
+  }
+
   if @opening is some((months_early, balance)) {
-    month = min(through, case.effective_date().year_month()).plus_months(-1 - months_early)
-      else panic("that's a month")
+    month =
+      min(through, effective_month).plus_months(-1 - months_early) else panic("that's a month")
     replace_history(edit case, balance.certified_for(month))
   }
 

@@ -54,11 +54,32 @@ test "each payment and expense is printed once, with where it went" (sketch: Ske
   for each in result.months.flat_map(row => row.revised.applications) {
     receipt = each.receipt
     paid = each.split.paid
-    kind = if receipt.source == :payment { "payment" } else { "expense" }
-    label: List<Text> = [kind, receipt.id]
+    var label: List<Text> = [if receipt.source == :payment { "payment" } else { "expense" }]
+    if receipt.approved_with_change { label.extend(["(new", "order)"]) }
+    label.push(receipt.id)
     figures = plain([receipt.amount, paid.current, paid.arrears, paid.interest, each.split.surplus])
-    expect cells_after("{receipt.date}", printed).filter(cells => cells[1] == receipt.id)
+    expect cells_after("{receipt.date}", printed).filter(cells => cells.has(receipt.id))
       == [label + figures]
+  }
+}
+
+test "a `was` line follows just the receipts that the old account applied differently" (
+  sketch: Sketch,
+) {
+  result = recalculate(sketch.to_case())
+  lines = render(result).lines().map(line => line.words().map(word => word.replace(",", "")))
+  before = result.months.flat_map(row => row.original.applications)
+  for each in result.months.flat_map(row => row.revised.applications) {
+    at = lines.find_where(cells => cells.has(each.receipt.id)) else panic("it's printed")
+    next = lines[at + 1]
+    split = before.first_where(other => other.receipt.id == each.receipt.id)?.split else each.split
+    if split == each.split {
+      expect not next.has("was")
+    } else {
+      expect next[0] == "was"
+      expect next[1..]
+        == plain([split.paid.current, split.paid.arrears, split.paid.interest, split.surplus])
+    }
   }
 }
 
