@@ -175,6 +175,12 @@ pub fn compare(case: Case) -> List<Row> {
     starts_in_time(case, month, receipt)
   }
 
+  prove every receipt in case.receipts() {
+    if receipt.approved_with_change { effective_month <= receipt.date.year_month() }
+  } by {
+    marks_come_late(case, receipt)
+  }
+
   var original_balance = start, revised_balance = start
   loop {
     decreases month.months_until(case.through)
@@ -202,6 +208,11 @@ pub fn compare(case: Case) -> List<Row> {
 
     // Before the effective date, nothing is marked, and the original statement stands as it is.
     proof cases.earlier_support_stands(case, month)
+    prove on_record == unmarked(received)
+    prove if month < effective_month { on_record == received } by {
+      prove every receipt in received { not receipt.approved_with_change }
+    }
+
     revised = if month < effective_month {
       original
     } else {
@@ -216,6 +227,7 @@ pub fn compare(case: Case) -> List<Row> {
     }
 
     prove revised.support.units == case.revised_support(month)
+    prove revised.receipts() == received
     applied += received.size
     original_balance = original.closing
     revised_balance = revised.closing

@@ -205,3 +205,11 @@ proof fn starts_in_time(case: Case, first: YearMonth, receipt: Receipt) {
 
   prove has_begun(case, receipt.date.year_month())
 }
+
+// Nothing is marked before the effective date's month.
+proof fn marks_come_late(case: Case, receipt: Receipt) {
+  require case.is_consistent(), case.receipts().has(receipt), receipt.approved_with_change
+  claim case.effective_date().year_month() <= receipt.date.year_month()
+
+  prove case.is_changed_on(receipt.date.year_month().last_day())
+}
