@@ -505,6 +505,39 @@ pub proof fn same_support(case: Case, other: Case, month: YearMonth) {
   claim case.revised_support(month) == other.revised_support(month)
 }
 
+// This is the other case with its marked expenses left out.
+pub spec fn Case.is_unmarked_part_of(self, other: Case) -> Bool {
+  other.has_terms_of(self)
+    and @opening_balance == other.opening_balance
+    and @certified_balances == other.certified_balances
+    and @payments == other.payments
+    and @direct_expenses == other.direct_expenses.filter(each => not each.approved_with_change)
+}
+
+pub proof fn receipts_without_marked(case: Case, plain: Case) {
+  require case.is_consistent(), plain.is_unmarked_part_of(case)
+  claim plain.receipts() == case.receipts().filter(each => not each.approved_with_change)
+
+  payments = case.payments.map(entry => entry.receipt(:payment))
+  prove case.receipts()
+    == payments + case.direct_expenses.map(entry => entry.receipt(:direct_expense))
+  prove plain.receipts()
+    == payments + plain.direct_expenses.map(entry => entry.receipt(:direct_expense))
+  prove payments.filter(each => not each.approved_with_change) == payments
+  expenses_keep_marks(case.direct_expenses)
+}
+
+proof fn expenses_keep_marks(expenses: [Entry]) {
+  claim expenses
+      .map(entry => entry.receipt(:direct_expense))
+      .filter(each => not each.approved_with_change)
+    == expenses
+      .filter(each => not each.approved_with_change)
+      .map(entry => entry.receipt(:direct_expense))
+
+  if expenses.size > 0 { expenses_keep_marks(expenses[..expenses.size - 1]) }
+}
+
 // Nothing is due before the first order takes effect.
 pub proof fn support_starts(case: Case, month: YearMonth) {
   require month < case.effective_date().year_month()

@@ -200,7 +200,8 @@ pub fn recalculate(case: Case) -> Recalculation {
     every row in result.months { row.charges_interest(case.rules) }
   }
 
-  // Every payment is applied exactly once, in the order of priority, and the account balances.
+  // Every payment and expense is applied exactly once, in the order of priority, and the account
+  // balances. That includes each marked expense, which only the original account leaves out.
   claim if succeeds {
     is_permutation(result.months.flat_map(row => row.revised.receipts()), case.receipts())
   }
@@ -302,4 +303,28 @@ pub proof fn checking_changes_nothing(
   comparison.receipts_start_with(before.months, case.receipts())
   comparison.rows_alike(before.months, case, 0, after.months, checked)
   same_schedule(case, checked, before.months[before.months.size - 1].revised.closing)
+}
+
+// A marked expense never changes a balance of the old account, or a check.
+pub proof fn marked_expenses_leave_old_account(
+  case: Case,
+  after: Recalculation,
+  plain: Case,
+  before: Recalculation,
+) {
+  require recalculate(case) == after, recalculate(plain) == before
+  require plain.is_unmarked_part_of(case)
+  require case.receipts() returns _, plain.receipts() returns _  // `recalculate` has called both.
+
+  claim after.months.map(row => (row.month, row.original))
+    == before.months.map(row => (row.month, row.original))
+  claim after.checks == before.checks
+
+  cases.receipts_without_marked(case, plain)
+
+  comparison.marks_keep_start(case, after.months[0].month, plain, before.months[0].month)
+  comparison.originals_alike(after.months, case, before.months, plain)
+  checks.checked_alike(
+    case.certified_balances, after.checks, after.months, before.checks, before.months,
+  )
 }

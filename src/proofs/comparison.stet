@@ -213,3 +213,76 @@ proof fn marks_come_late(case: Case, receipt: Receipt) {
 
   prove case.is_changed_on(receipt.date.year_month().last_day())
 }
+
+// A marked expense comes too late to be what starts a statement.
+pub proof fn marks_keep_start(case: Case, first: YearMonth, plain: Case, plain_first: YearMonth) {
+  require case.is_consistent(), plain.is_unmarked_part_of(case)
+  require is_start(first, case), is_start(plain_first, plain)
+  claim first == plain_first
+
+  prove has_begun(case, first) == has_begun(plain, first)
+  prove has_begun(case, plain_first) == has_begun(plain, plain_first)
+}
+
+proof fn unmarked_keeps_order(supplied: [Receipt], a: Receipt, b: Receipt) {
+  claim if appears_before(unmarked(supplied), a, b) { appears_before(supplied, a, b) }
+}
+
+// Leaving out the marked expenses doesn't disturb a month's other receipts.
+proof fn unmarked_alike(a: [Receipt], b: [Receipt], month: YearMonth, supplied: [Receipt]) {
+  require has_no_repeats(supplied)
+  require are_receipts_of(a, month, supplied), are_receipts_of(b, month, unmarked(supplied))
+  claim unmarked(a) == b and unmarked(b) == b
+
+  prove every later in 0..b.size {
+    every earlier in 0..later { goes_first(supplied, b[earlier], b[later]) }
+  } by {
+    unmarked_keeps_order(supplied, b[earlier], b[later])
+  }
+
+  order_is_strict(a, supplied)
+  order_is_strict(b, supplied)
+  prove unmarked(a).strictly_sorted((x, y) => goes_first(supplied, x, y))
+  prove every each in unmarked(a) { b.has(each) }
+  prove every each in b { unmarked(a).has(each) }
+  same_members_sorted(unmarked(a), b, (x, y) => goes_first(supplied, x, y))
+}
+
+pub spec fn have_same_old_account(rows: [Row], others: [Row]) -> Bool {
+  rows.size == others.size and every at, row in rows {
+    row.month == others[at].month and row.original == others[at].original
+  }
+}
+
+// Two cases that start alike, and differ only in the marked expenses, have the same old account.
+pub proof fn originals_alike(rows: [Row], case: Case, others: [Row], plain: Case) {
+  require are_rows_of(rows, case), are_rows_of(others, plain), case.has_terms_of(plain)
+  require rows[0].opens_like(others[0]), plain.receipts() == unmarked(case.receipts())
+  claim have_same_old_account(rows, others)
+
+  months_are_counted(rows)
+  months_are_counted(others)
+  prove every at, row in rows {
+    row.month == others[at].month and row.original == others[at].original
+  } by {
+    originals_alike_at(rows, case, others, plain, at)
+  }
+}
+
+proof fn originals_alike_at(rows: [Row], case: Case, others: [Row], plain: Case, at: Int) {
+  require are_rows_of(rows, case), are_rows_of(others, plain), case.has_terms_of(plain)
+  require rows[0].opens_like(others[0]), plain.receipts() == unmarked(case.receipts())
+  require 0 <= at < rows.size, rows.size == others.size
+  claim rows[at].month == others[at].month and rows[at].original == others[at].original
+
+  if at > 0 { originals_alike_at(rows, case, others, plain, at - 1) }
+  a = rows[at]
+  b = others[at]
+  prove a.month == b.month and a.original.opening == b.original.opening
+  row_has_its_receipts(rows, case.receipts(), at)
+  row_has_its_receipts(others, plain.receipts(), at)
+  unmarked_alike(a.revised.receipts(), b.revised.receipts(), a.month, case.receipts())
+  cases.same_support(case, plain, a.month)
+  rules = case.rules
+  ledger.is_determined(a.original, b.original, rules.priority, rules.yearly_interest_percent)
+}
