@@ -68,6 +68,15 @@ fn main() {
   for check in recalculate(case).checks {
     if not check.agrees() { Console.print("{check.month} is out by {check.gap()}") }
   }
+
+  // A caller can mark an expense, and see which account has it.
+  case = json.decode_strict<Case>(decrease)
+  case.direct_expenses[0].approved_with_change = true
+  august = recalculate(case).months[3]
+  for statement in [august.original, august.revised] {
+    marked = statement.applications.count(each => each.receipt.approved_with_change)
+    Console.print("{marked} of {statement.applications.size} marked")
+  }
 }
 END
 
@@ -84,4 +93,6 @@ is Ben covered from 2026-05-01?
 600.00 was due in July
 may would count twice
 2026-10 is out by 16.30
+0 of 1 marked
+1 of 2 marked
 END

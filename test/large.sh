@@ -59,3 +59,19 @@ make_case 300 9999 9999-12 0 \
 grep -qF "New order: a credit of 11,996,400.00" out
 [ "$(grep -c -- '-12: agrees' out)" = 9998 ]
 [ "$(grep -c ': differs by -' out)" = 109978 ]
+
+# 120,000 expenses of 1 on one day, of which every other one is marked. The new account has them all,
+# on top of the 1,200 that was overpaid. Both put each unmarked one to credit, so only the 12 payments
+# that complete a month of the year 2 get a `was` line.
+awk 'BEGIN {
+  print "{\"direct_expenses\": ["
+  for (i = 119999; i >= 0; i--)
+    printf "{\"id\": \"e%d\", \"date\": \"0002-12-20\", \"amount\": 1, %s%s}%s\n",
+      i, "\"approved_with_change\": ", (i % 2 ? "true" : "false"), (i ? "," : "],")
+}' > marked.json
+make_case 300 2 0002-12 6 | sed '1s/{//' >> marked.json
+"$PROGRAM" marked.json > out
+grep -qF "Old order: a credit of 60,000.00" out
+grep -qF "New order: a credit of 121,200.00" out
+[ "$(grep -cF 'expense (new order)' out)" = 60000 ]
+[ "$(grep -c ' was ' out)" = 12 ]
