@@ -34,7 +34,7 @@ pub fn print_differences(case_json: Str) {
 
 ## A case
 
-See examples/ for five whole cases. A field marked `?` may be left out.
+See examples/ for six whole cases. A field marked `?` may be left out.
 
 | Field | Holds |
 |-|-|
@@ -42,7 +42,7 @@ See examples/ for five whole cases. A field marked `?` may be left out.
 | `old_orders`, `new_orders` | Each order's `from` date and `monthly` amount: `{"per_child": {"Ana": 250}}`, `{"by_count": [600, 900]}` (for one child, two, …) or `{"undivided": 500}`. The last two may have `covers?`, below |
 | `filed` | The date when the change was applied for |
 | `opening_balance?` | A certified balance to start from, below |
-| `payments?`, `direct_expenses?` | Each one's `id`, `date` and `amount`. List only approved expenses, which count as support paid |
+| `payments?`, `direct_expenses?` | Each one's `id`, `date` and `amount`. List only approved expenses, which count as support paid. An expense may have `approved_with_change?`, below |
 | `certified_balances?` | Later certified balances to check against, in any order |
 | `through` | The statement's last month. The schedule starts in the next |
 | `rules` | The local rules, below |
@@ -98,13 +98,33 @@ the change itself as a difference. The result's `checks` has each one's `month`,
 A check `agrees()` only if arrears, interest and credit each match. Its `gap()` is the certified net
 balance less the calculated one. A difference isn't a refusal, and changes no figure.
 
+## An expense that's approved with the change
+
+A direct expense counts in both accounts, unless you mark it. **Mark it if the court approved it in the
+ruling that changed the order,** so that the agency's record doesn't have it yet. Unmarked, it would
+make a correct certified balance differ, and the change look smaller than it is. Don't mark one that
+the agency has already counted. This is from examples/approved_with_change.json:
+
+    {"id": "fees", "date": "2026-03-20", "amount": 300, "approved_with_change": true}
+
+The old account leaves it out, and doesn't list it among its `applications`, so the two accounts' lists
+may not line up. The new account applies it like any other expense, so it can clear a debt or become
+credit. Its `receipt` in the result has `approved_with_change` too. The report counts it as Received,
+and gives it no `was` line:
+
+    Date        Kind                 Id    Amount  Current  Arrears  Interest  Credit
+    2026-03-20  expense (new order)  fees  300.00     0.00   300.00      0.00    0.00
+
+A case is refused if a payment is marked. It's also refused if **a marked expense is dated before the
+effective date's month,** since no earlier month may change. NOTES.md has that as an open question.
+
 ## What's proved
 
 The main claims are on `recalculate`, in src/recalculation.stet. It never panics or loops forever, so
 every case gets a result or a refusal. It objects to a case's facts exactly when they have one of the
 faults that NOTES.md lists, such as a repeated id, a `covers` that's faulty or missing where it's
-needed, or a payment that the opening balance already counts. Whenever it returns a result, with an
-opening balance or without, all of this holds.
+needed, a marked payment, or a payment that the opening balance already counts. Whenever it returns a
+result, with an opening balance or without, all of this holds.
 
 **The change**
 - It takes effect on the first day that both the new orders and the local rules allow, and no later.
@@ -125,6 +145,11 @@ opening balance or without, all of this holds.
 - Two cases that differ only in `certified_balances`, and both get a result, have the same months and
   schedule.
 
+**Marked expenses**
+- Each is counted exactly once, in full, in the new account, and is never in the old one.
+- They never change the old account or a check. If the case gets a result without them too, it has the
+  same old account, month for month, and the same checks.
+
 **Whom an order covers**
 - A child whom an order doesn't cover never changes what it charges, in either account or in the
   schedule, and even if the local rules have moved its date.
@@ -132,8 +157,9 @@ opening balance or without, all of this holds.
   month before the effective date. That the balances then stay the same too is only tested.
 
 **Payments and balances, in both accounts**
-- Every payment and expense is applied exactly once, in full, in its own month. They're applied by
-  date. On one day, payments come before expenses, each as they're listed.
+- Every payment and expense is applied exactly once, in full, in its own month, except that the old
+  account leaves out the marked expenses. They're applied by date. On one day, payments come before
+  expenses, each as they're listed.
 - No debt is overpaid, none is paid until those ahead of it are cleared, and credit comes last.
 - Interest is a twelfth of the yearly rate, to the cent, on earlier months' unpaid arrears. A waiver
   caps the new account's interest at the old one's, in the months that it covers and no others.
@@ -176,16 +202,19 @@ opening balance or without, all of this holds.
 - That consistent cases get a result, that a missing `by_count` amount or too large a total is
   refused, and which reason a refusal gives.
 - That a child whom an order doesn't cover never gets it refused for a missing amount.
-- That a case which gets a result still gets one when it starts partway, or has certified balances to
-  check. Starting partway is also tested without the old orders that had been replaced by then.
+- That a case which gets a result still gets one when it starts partway, has certified balances to
+  check, or loses its marked expenses. Starting partway is also tested without the old orders that had
+  been replaced by then.
 - That a `by_count` order needs no amount up to the opening balance's month.
 - That a parent who follows the schedule gets a later statement with the balance that it promised.
-- That less support never leaves the paying parent owing more, nor more support less.
+- That less support never leaves the paying parent owing more, nor more support less, unless a marked
+  expense makes up for it.
+- That marked expenses lower the new balance by just their amount and the interest that they save.
 - Each row's `difference()`, each check's `agrees()` and `gap()`, the JSON, the printed report and the
   exit codes.
 - Size: a history of 9,999 years and 240,000 payments, which takes about a second, and the same with
-  a certified balance for every month.
+  a certified balance for every month. Also 120,000 expenses on one day, half of them marked.
 
 As a check on the claims themselves, generated cases are compared with an independent day-by-day
 model. They have up to three children and 24 months, or 36 from an opening balance, and every kind of
-order and local rule.
+order, expense and local rule.
