@@ -523,7 +523,6 @@ pub proof fn receipts_without_marked(case: Case, plain: Case) {
     == payments + case.direct_expenses.map(entry => entry.receipt(:direct_expense))
   prove plain.receipts()
     == payments + plain.direct_expenses.map(entry => entry.receipt(:direct_expense))
-  prove payments.filter(each => not each.approved_with_change) == payments
   expenses_keep_marks(case.direct_expenses)
 }
 

@@ -60,7 +60,6 @@ proof fn months_rise(checks: [Check], certified: [CertifiedBalance]) {
 
   listed = checks.map(check => (check.month, check.certified))
   permutation_distinct(listed, certified.map(each => (each.month, each.balance())), pair => pair.0)
-  prove every at in 1..checks.size { listed[at - 1].0 != listed[at].0 }
 }
 
 // Two lists of checks are the same if they're of the same balances, and against the same old

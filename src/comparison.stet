@@ -95,9 +95,7 @@ fn first_month(case: Case) -> YearMonth {
   for entry in case.payments { first = min(first, entry.date.year_month()) }
   for entry in case.direct_expenses { first = min(first, entry.date.year_month()) }
   prove has_begun(case, first)
-  prove every month: YearMonth { month >= first or not has_begun(case, month) } by {
-    prove (month.last_day() >= case.effective_date()) == case.is_changed_on(month.last_day())
-  }
+  prove every month: YearMonth { month >= first or not has_begun(case, month) }
 
   prove every month: YearMonth {
     if month < first {
@@ -188,6 +186,8 @@ pub fn compare(case: Case) -> List<Row> {
     invariant is_start(rows.first()?.month else month, case)
     invariant if month <= effective_month { revised_balance == original_balance }
     invariant rows.flat_map(row => row.revised.receipts()) == receipts[..applied]
+
+    // No month before the effective date changes.
     invariant every row in rows {
       if row.month < effective_month { row.revised == row.original }
     }

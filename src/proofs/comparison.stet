@@ -71,11 +71,6 @@ proof fn filter_keeps_order(supplied: [Receipt], from: YearMonth, a: Receipt, b:
   claim if appears_before(dated_from(from, supplied), a, b) { appears_before(supplied, a, b) }
 }
 
-proof fn order_is_strict(received: [Receipt], supplied: [Receipt]) {
-  require is_ordered(received, supplied), has_no_repeats(supplied)
-  claim received.strictly_sorted((a, b) => goes_first(supplied, a, b))
-}
-
 // Leaving out the receipts of earlier months doesn't disturb those of this one.
 proof fn received_alike(
   a: [Receipt],
@@ -93,11 +88,6 @@ proof fn received_alike(
   } by {
     filter_keeps_order(supplied, from, b[earlier], b[later])
   }
-
-  order_is_strict(a, supplied)
-  order_is_strict(b, supplied)
-  prove every each in a { b.has(each) }
-  prove every each in b { a.has(each) }
 
   // The same receipts have only one strict order.
   same_members_sorted(a, b, (x, y) => goes_first(supplied, x, y))
@@ -165,7 +155,6 @@ proof fn rows_alike_at(rows: [Row], case: Case, skipped: Int, others: [Row], oth
   a = rows[skipped + at]
   b = others[at]
   months_are_counted(others)
-  prove a.opens_like(b)
 
   // Each row has just its month's receipts, so the two have the same ones.
   row_has_its_receipts(rows, case.receipts(), skipped + at)
@@ -210,8 +199,6 @@ proof fn starts_in_time(case: Case, first: YearMonth, receipt: Receipt) {
 proof fn marks_come_late(case: Case, receipt: Receipt) {
   require case.is_consistent(), case.receipts().has(receipt), receipt.approved_with_change
   claim case.effective_date().year_month() <= receipt.date.year_month()
-
-  prove case.is_changed_on(receipt.date.year_month().last_day())
 }
 
 // A marked expense comes too late to be what starts a statement.
@@ -220,6 +207,7 @@ pub proof fn marks_keep_start(case: Case, first: YearMonth, plain: Case, plain_f
   require is_start(first, case), is_start(plain_first, plain)
   claim first == plain_first
 
+  // Each case has begun by the other's first month, so neither starts later.
   prove has_begun(case, first) == has_begun(plain, first)
   prove has_begun(case, plain_first) == has_begun(plain, plain_first)
 }
@@ -240,11 +228,9 @@ proof fn unmarked_alike(a: [Receipt], b: [Receipt], month: YearMonth, supplied: 
     unmarked_keeps_order(supplied, b[earlier], b[later])
   }
 
-  order_is_strict(a, supplied)
-  order_is_strict(b, supplied)
   prove unmarked(a).strictly_sorted((x, y) => goes_first(supplied, x, y))
   prove every each in unmarked(a) { b.has(each) }
-  prove every each in b { unmarked(a).has(each) }
+
   same_members_sorted(unmarked(a), b, (x, y) => goes_first(supplied, x, y))
 }
 
@@ -279,10 +265,11 @@ proof fn originals_alike_at(rows: [Row], case: Case, others: [Row], plain: Case,
   a = rows[at]
   b = others[at]
   prove a.month == b.month and a.original.opening == b.original.opening
+
+  // Each row has just its month's receipts, so the two have the same unmarked ones.
   row_has_its_receipts(rows, case.receipts(), at)
   row_has_its_receipts(others, plain.receipts(), at)
   unmarked_alike(a.revised.receipts(), b.revised.receipts(), a.month, case.receipts())
-  cases.same_support(case, plain, a.month)
   rules = case.rules
   ledger.is_determined(a.original, b.original, rules.priority, rules.yearly_interest_percent)
 }
