@@ -121,10 +121,11 @@ effective date's month,** since no earlier month may change. NOTES.md has that a
 ## What's proved
 
 The main claims are on `recalculate`, in src/recalculation.stet. It never panics or loops forever, so
-every case gets a result or a refusal. It objects to a case's facts exactly when they have one of the
-faults that NOTES.md lists, such as a repeated id, a `covers` that's faulty or missing where it's
-needed, a marked payment, or a payment that the opening balance already counts. Whenever it returns a
-result, with an opening balance or without, all of this holds.
+every case gets a result or a refusal. It refuses a case as inconsistent exactly when its facts are
+ambiguous or contradictory in a way that NOTES.md lists, such as a repeated id, a faulty or missing
+`covers`, a marked payment, or a payment that the opening balance already counts.
+
+Whenever it returns a result, with an opening balance or without, all of this holds.
 
 **The change**
 - It takes effect on the first day that both the new orders and the local rules allow, and no later.
@@ -160,7 +161,8 @@ result, with an opening balance or without, all of this holds.
 - Every payment and expense is applied exactly once, in full, in its own month, except that the old
   account leaves out the marked expenses. They're applied by date. On one day, payments come before
   expenses, each as they're listed.
-- No debt is overpaid, none is paid until those ahead of it are cleared, and credit comes last.
+- No debt is overpaid, and none is paid until those ahead of it in `priority` are cleared. Only what's
+  left after all three becomes credit.
 - Interest is a twelfth of the yearly rate, to the cent, on earlier months' unpaid arrears. A waiver
   caps the new account's interest at the old one's, in the months that it covers and no others.
 - Credit covers what it can of a month's unpaid support, and the rest becomes arrears. Unpaid interest
@@ -170,14 +172,17 @@ result, with an opening balance or without, all of this holds.
 
 **The schedule**
 - Each month's support is what the new account would charge for that month.
-- A month with a deduction still pays at least the protected minimum, and no month has two.
-- Each deduction is the even share, unless the credit runs out or the minimum holds it back. While
-  credit is left, no month with support above the minimum is passed over.
+- A month with a deduction still pays at least the protected minimum, and no month has two. The minimum
+  protects only the months after `through`. Up to then, credit can cover all of a month's support.
+- Each deduction is the credit divided by `recovery.months`, rounded up to a cent, unless the credit
+  runs out or the minimum holds it back. While credit is left, no month with support above the minimum
+  is passed over.
 - The deductions and what's reported as unrecovered add up to the credit.
 - Catching up starts in the month after `through`. Each month pays the installment, or what's owed if
   that's less, and has the interest and balance that the rules give. It stops when the debt is gone
-  or the months run out. Its payments add up to the debt and its later interest, less what's reported
-  as remaining, and never overshoot.
+  or the months run out.
+- The installments add up to the debt and its later interest, less what's reported as remaining, and
+  never overshoot.
 - An installment that's worked out clears the debt in time, and no smaller one would. (A statement
   through December 9999 leaves no month to pay in.)
 
@@ -189,7 +194,10 @@ result, with an opening balance or without, all of this holds.
   charged as nothing, is only tested.
 - They take the facts as given. A payment that's listed under two ids counts twice, and one with a
   mistyped year is applied in that year. An opening balance is taken to be right.
-- They show that the code follows NOTES.md, and not that those rules are the law anywhere.
+- Both accounts use the same children's dates, and the limit on backdating applies only to orders.
+  **If the ruling ends a child's support early, give that as a new order, and keep the old
+  `support_ends`.** Moving that date changes both accounts, even before the effective date.
+- They show that the code follows the rules above, and not that those rules are the law anywhere.
 
 ## What's checked at run time
 
