@@ -1,12 +1,5 @@
 # Notes
 
-## Open question
-**Should an expense that's marked `approved_with_change` count if it's dated before the effective
-date's month?** Applying it on its date, like any other expense, would change a month that rule 1
-protects, and leaving it out would break rule 13. So for now the case is refused. It could instead be
-applied on the effective date, but that sets a date, and so an amount of interest, that the court
-didn't give. Rule 10 would then need an exception too, since no opening balance counts that expense.
-
 ## Rules that must always hold
 1. No month before the permitted effective date changes.
 2. Every payment is applied exactly once, and in full.

@@ -116,7 +116,9 @@ and gives it no `was` line:
     2026-03-20  expense (new order)  fees  300.00     0.00   300.00      0.00    0.00
 
 A case is refused if a payment is marked. It's also refused if **a marked expense is dated before the
-effective date's month,** since no earlier month may change. NOTES.md has that as an open question.
+effective date's month,** since no earlier month may change, and the program won't choose a date that
+the court didn't give. Enter it on the date from which the court credits it, which is the effective
+date at the earliest.
 
 ## What's proved
 
