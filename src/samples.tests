@@ -56,3 +56,23 @@ pub fn changed_to(amount: Amount) -> Case {
     },
   }
 }
+
+// Support of 600 was paid in full from January to June, and is lowered to 400 with effect from
+// March. That leaves a credit of 800.
+pub fn overpaid() -> Case {
+  var case = changed_to(400)
+  case.children[0].support_ends = date("2033-06-30")
+  case.old_orders = [flat_order("2026-01-01", 600)]
+  for edit payment in case.payments { payment.amount = 600 }
+  case.rules.recovery.months = 2
+  case
+}
+
+// The same, but the old order is 300 each for Ana and Ben, and the new one has just these amounts.
+pub fn with_ben(amounts: [(Text, Amount)]) -> Case {
+  var case = overpaid()
+  case.children.push(Child { name: "Ben", support_ends: date("2035-06-30") })
+  case.old_orders[0].monthly = :per_child(Map.of_pairs([("Ana", 300), ("Ben", 300)]))
+  case.new_orders[0].monthly = :per_child(Map.of_pairs(amounts))
+  case
+}

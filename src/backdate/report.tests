@@ -1,7 +1,9 @@
 // The proofs end at the result, so these tests read its figures back from what's printed.
 import backdate { CertifiedBalance, recalculate }
 import json
-import ../samples { certified, changed_to, date, entry, month, opened_in_debt, with_marked_fees }
+import ../samples {
+  certified, changed_to, date, entry, month, opened_in_debt, with_ben, with_marked_fees,
+}
 import ../sketches { Sketch }
 
 // The words of each line that starts with this label, without the label.
@@ -149,4 +151,18 @@ test "a marked expense has no `was` line, and doesn't disturb those of later rec
     2026-04-05  payment              p4    600.00   400.00   200.00      0.00    0.00
     """
   expect render(recalculate(case)).contains(expected)
+}
+
+test "the report warns of a child whom a new order leaves out" {
+  expected = """
+      New order: a credit of 1,600.00
+
+    Warnings
+      The new order of 2026-03-01 leaves out Ben, so it charges no support for that child.
+        If the ruling didn't end that support, enter the order for all the children, with this one's amount.
+        If it did, a `per_child` order can say so by naming the child with 0.
+
+    Month by month
+    """
+  expect render(recalculate(with_ben([("Ana", 200)]))).contains(expected)
 }
