@@ -14,6 +14,7 @@ import ./src/money
 import ./src/orders
 import ./src/recalculation
 import ./src/recovery
+import ./src/warnings
 
 // Compares the old account with the new one, and plans how to catch up or to use the credit.
 pub fn recalculate(case: Case) -> Recalculation fails Problem | MissingAmount | TooLarge {
@@ -61,6 +62,10 @@ pub type Debts = allocation.Debts
 
 // The old account against the certified balances
 pub type Check = checks.Check
+
+// What to check against the ruling
+pub type Warning = warnings.Warning
+pub type ChildLeftOut = warnings.ChildLeftOut
 
 // The schedule
 pub type Schedule = recalculation.Schedule

@@ -1,5 +1,5 @@
 // Tries generated cases against a slow, plain model that works in cents, a day at a time. The model
-// shares only the input types with the library.
+// shares only types with the library.
 import time { Date, YearMonth }
 import ./cases { Case, Entry }
 import ./ledger { Balance, Statement }
@@ -7,16 +7,23 @@ import ./money { Amount, Money }
 import ./orders { MissingAmount, Order }
 import ./recalculation { recalculate }
 import ./sketches { Sketch }
+import ./warnings { ChildLeftOut, Warning }
 
 // A new order governs a day once it has begun, unless the day is too long before the filing.
-fn model_orders(case: Case, today: Date, is_revised: Bool) -> List<Order> {
+fn model_is_changed(case: Case, today: Date) -> Bool {
   is_reachable = match case.rules.backdating {
     :unlimited => true
     :months_before_filing(n) => today >= (case.filed.plus_months(-n) else panic("that's a date"))
   }
 
-  begun = case.new_orders.filter(order => order.from <= today)
-  if is_revised and is_reachable and not begun.is_empty() { return begun }
+  is_reachable and case.new_orders.any(order => order.from <= today)
+}
+
+fn model_orders(case: Case, today: Date, is_revised: Bool) -> List<Order> {
+  if is_revised and model_is_changed(case, today) {
+    return case.new_orders.filter(order => order.from <= today)
+  }
+
   case.old_orders.filter(order => order.from <= today)
 }
 
@@ -229,4 +236,32 @@ test "a refusal for a missing amount quotes an order that lacks it on that day" 
 
 fn drop_later_counts(edit order: Order) {
   if edit order.monthly is :by_count(totals) { totals.truncate(1) }
+}
+
+// Goes through every day on which a child is supported, even after `through`.
+fn model_children_left_out(case: Case) -> List<Warning> {
+  var found = Set<(Date, Text)>()
+  first = case.new_orders.map(order => order.from).min() else panic("there's a new order")
+  for child in case.children {
+    for today in (child.support_starts else first).through(child.support_ends) {
+      if not model_is_changed(case, today) { continue }
+      begun = model_orders(case, today, true)
+      order = begun.max_by(each => each.from) else panic("a new order has begun")
+      names: List<Text>? = if order.monthly is :per_child(amounts) {
+        amounts.keys()
+      } else {
+        order.covers
+      }
+
+      if names?.has(child.name) == false { found.add((order.from, child.name)) }
+    }
+  }
+
+  found.keys().sorted().map(((from, child)) => Warning.child_left_out(ChildLeftOut { from, child }))
+}
+
+test "a result has exactly the model's warnings, in order" (sketch: Sketch, is_reversed: Bool) {
+  var case = sketch.to_case()
+  if is_reversed { case.children.reverse() }
+  expect recalculate(case).warnings == model_children_left_out(case)
 }

@@ -12,6 +12,7 @@ import ./ledger { Balance }
 import ./money { Amount }
 import ./orders { support_for }
 import ./recovery
+import ./warnings { Warning }
 
 // What happens after the statement's last month.
 pub type Schedule = settled | catch_up(catch_up.Schedule) | recovery(recovery.Schedule)
@@ -23,6 +24,7 @@ pub data Recalculation is Json {
   months: List<Row>,
   schedule: Schedule,
   checks: List<Check> = [],
+  warnings: List<Warning> = [],
 }
 
 // The schedule is the right kind for the balance, and accounts for all of it.
