@@ -1,5 +1,11 @@
 # Notes
 
+## Open question
+**Under `whole_month`, should `child_left_out` count a day whose month is charged under an earlier
+order?** For now it does: an order counts on each day when it's in force, whatever the proration. So an
+order of March 10 gets the warning for a child whose support ends on March 20, though March is charged
+in full. A needless warning seemed safer than a missing one.
+
 ## Rules that must always hold
 1. No month before the permitted effective date changes.
 2. Every payment is applied exactly once, and in full.
@@ -18,6 +24,7 @@
 11. `certified_balances` never changes a month or the schedule.
 12. A marked expense never changes a balance of the old account, or a check.
 13. Whenever there's a result, each marked expense is counted exactly once, in full, in the new account.
+14. A result has exactly the warnings that README.md lists, and none of them changes a figure.
 
 ## Other rules
 - Without an `opening_balance`, the account starts empty, in the month of the first order or payment.
@@ -55,6 +62,7 @@
   or the protected minimum holds it back. A month whose support is at or below the minimum has none.
 - Credit that future months can't absorb is reported as left over. A refund is for the court to say.
 - Catch-up installments go on after support ends, and interest runs until the arrears are paid.
+- Warnings sort names by their Unicode code points, so `Zoe` comes before `ana`.
 - A schedule stops at December 9999, where the calendar ends.
 - A case is refused if it has no children or no new order, repeats an id or a child's name, has two
   old or two new orders from one date, names an unknown child, or ends support before it starts. So

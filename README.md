@@ -120,6 +120,21 @@ effective date's month,** since no earlier month may change, and the program won
 the court didn't give. Enter it on the date from which the court credits it, which is the effective
 date at the earliest.
 
+## Warnings
+
+Some cases are consistent, but may not say what the ruling does. Only a person who has the ruling can
+tell, so the figures stay as they are, the command exits with 0, and the result lists `warnings`. The
+report prints them under `Warnings`, straight after the two closing balances, each with what to check
+or enter instead. They come in the order below, then by date, then by the child's name. In JSON, each
+is its `kind` and its facts:
+
+    {"kind": "child_left_out", "from": "2026-03-01", "child": "Ben"}
+
+**`child_left_out`** has a new order's own date, `from`, and a `child` whom it doesn't cover. It's given
+if that child is supported on any day when that order is in force in the new account, even after
+`through`. A new order replaces the whole of the old one, so `{"Ana": 200}` stops Ben's support too.
+For a ruling about Ana alone, give Ben's amount again. A child who's named with 0 is covered.
+
 ## What's proved
 
 The main claims are on `recalculate`, in src/recalculation.stet. It never panics or loops forever, so

@@ -8,6 +8,7 @@ import ./orders { Child, Order }
 import ./recalculation { recalculate }
 import ./samples { date, entry, flat_order }
 import ./sketches { ChildSketch, Sketch }
+import ./warnings { Warning }
 
 const new_child_json: Str = embed "../examples/new_child.json"
 
@@ -159,12 +160,20 @@ fn with_dee(sketch: Sketch, dates: ChildSketch, position: u8) -> Case {
   case
 }
 
-test "a child whom no order covers changes nothing" (
+fn is_about_dee(warning: Warning) -> Bool {
+  match warning {
+    :child_left_out(facts) => facts.child == "Dee"
+  }
+}
+
+test "a child whom no order covers changes nothing, but for the warnings about that child" (
   sketch: Sketch,
   dates: ChildSketch,
   position: u8,
 ) {
-  expect recalculate(with_dee(sketch, dates, position)) == recalculate(sketch.to_case())
+  var result = recalculate(with_dee(sketch, dates, position))
+  result.warnings.retain(warning => not is_about_dee(warning))
+  expect result == recalculate(sketch.to_case())
 }
 
 test "a child whom only the new orders cover leaves the old account and earlier months alone" (

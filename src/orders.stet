@@ -107,6 +107,12 @@ fn Child.is_supported_on(self, day: Date) -> Bool {
 
 fn Child.is_covered_by(self, order: Order) -> Bool { order.covers?.has(@name) else true }
 
+// A child who's named with an amount of 0 is covered.
+pub fn Order.omits(self, child: Child) -> Bool {
+  if @monthly is :per_child(amounts) { return not amounts.has(child.name) }
+  not child.is_covered_by(self)
+}
+
 // The orders may be listed in any sequence.
 pub fn in_force(orders: [Order], day: Date) -> read Order? {
   claim identical(result, governing(orders, day))

@@ -12,7 +12,7 @@ import ./ledger { Balance }
 import ./money { Amount }
 import ./orders { support_for }
 import ./recovery
-import ./warnings { Warning }
+import ./warnings { Warning, warnings_for }
 
 // What happens after the statement's last month.
 pub type Schedule = settled | catch_up(catch_up.Schedule) | recovery(recovery.Schedule)
@@ -254,6 +254,7 @@ pub fn recalculate(case: Case) -> Recalculation {
     months,
     schedule,
     checks: check_balances(case.certified_balances, months),
+    warnings: warnings_for(case),
   }
 }
 

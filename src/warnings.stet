@@ -3,6 +3,7 @@ must only panic explicitly
 
 import json { Json }
 import time { Date }
+import ./cases { Case }
 
 // The new order of this date sets the support on a day when the child is supported, but doesn't
 // cover the child.
@@ -11,3 +12,28 @@ pub data ChildLeftOut { from: Date, child: Text }
 pub type Warning = child_left_out(ChildLeftOut)
 
 pub Warning is Json { tag = :member("kind") }
+
+fn children_left_out(case: Case) -> List<ChildLeftOut> {
+  effective = case.effective_date()
+  history = case.new_orders.sorted_by(order => order.from)
+  children = case.children.sorted_by(child => child.name[..])
+  var found = List<ChildLeftOut>()
+  for at, order in history {
+    start = max(order.from, effective)
+    for child in children {
+      // If the order and the child's support have any day in common, this is the first.
+      day = max(start, child.support_starts else start)
+      is_replaced = history.get(at + 1) is some(next) and next.from <= day
+      if order.omits(child) and day <= child.support_ends and not is_replaced {
+        found.push(ChildLeftOut { from: order.from, child: child.name })
+      }
+    }
+  }
+
+  found
+}
+
+// The warnings come by kind, then by date, and then by the child's name.
+pub fn warnings_for(case: Case) -> List<Warning> {
+  children_left_out(case).map(each => Warning.child_left_out(each))
+}

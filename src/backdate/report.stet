@@ -3,7 +3,9 @@ must only panic explicitly
 
 import backdate {
   Balance, CatchUpSchedule, Check, Money, Recalculation, RecoverySchedule, Row, Split, Statement,
+  Warning,
 }
+import printf
 import unicode { Align }
 
 fn figure(amount: Money) -> Text { amount.text().with_commas() }
@@ -39,6 +41,23 @@ fn describe_check(check: Check) -> Text {
   text
 }
 
+// Says what happened, and then what to check or enter instead.
+fn warning_lines(warning: Warning) -> List<Text> {
+  match warning {
+    :child_left_out(facts) => [
+      "The new order of {facts.from} leaves out {facts.child}, so it charges no support for that child.",
+      "If the ruling didn't end that support, enter the order for all the children, with this one's amount.",
+      "If it did, a `per_child` order can say so by naming the child with 0.",
+    ]
+  }
+}
+
+// A child's name may hold anything, so it's kept from adding lines of its own.
+fn describe_warning(warning: Warning) -> Text {
+  lines = warning_lines(warning).map(line => printf.replace_control_chars(line))
+  "  {lines.join("\n    ")}\n"
+}
+
 fn summary(result: Recalculation) -> Text {
   var text = "The change takes effect on {result.effective_date}.\n"
   if result.effective_date != result.requested_date {
@@ -55,6 +74,11 @@ fn summary(result: Recalculation) -> Text {
     text.add("\nAt the end of {last.month}\n")
     text.add("  Old order: {describe(last.original.closing)}\n")
     text.add("  New order: {describe(last.revised.closing)}\n")
+  }
+
+  if not result.warnings.is_empty() {
+    text.add("\nWarnings\n")
+    for warning in result.warnings { text.add(describe_warning(warning)) }
   }
 
   if not result.checks.is_empty() {

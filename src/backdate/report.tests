@@ -166,3 +166,22 @@ test "the report warns of a child whom a new order leaves out" {
     """
   expect render(recalculate(with_ben([("Ana", 200)]))).contains(expected)
 }
+
+test "a child's name can't add a line of its own to a warning" {
+  var case = with_ben([("Ana", 200)])
+  case.old_orders = []
+  case.children[1].name = "Ben\n2026-01-06  payment"
+  printed = render(recalculate(case))
+  expect printed.contains("leaves out Ben\u{fffd}2026-01-06")
+  expect cells_after("2026-01-06", printed).is_empty()
+}
+
+test "the warnings come before the checks, and have no heading if there are none" (sketch: Sketch) {
+  var case = sketch.to_case()
+  case.certified_balances = [CertifiedBalance { month: case.through }]
+  result = recalculate(case)
+  lines = render(result).lines()
+  at = lines.find_where(line => line.starts_with("  New order: ")) else panic("it's printed")
+  expect lines.has("Warnings") == not result.warnings.is_empty()
+  expect lines.has("Warnings") == (lines[at + 2] == "Warnings")
+}

@@ -1,0 +1,90 @@
+// Tests each warning, from a whole case to its result.
+import ./ledger { Balance }
+import ./money { Amount }
+import ./orders { Child, Order }
+import ./recalculation { recalculate }
+import ./samples { date, flat_order, overpaid, with_ben }
+
+// The new account's last balance, and the warnings.
+fn outcome(case: Case) -> (Balance, List<Warning>) {
+  result = recalculate(case)
+  (result.months[result.months.size - 1].revised.closing, result.warnings)
+}
+
+fn in_credit(credit: Amount) -> Balance { Balance { credit } }
+
+fn left_out(from: Str, child: Str) -> Warning {
+  :child_left_out(ChildLeftOut { from: date(from), child })
+}
+
+fn for_ana(from: Str) -> Order { Order { ..flat_order(from, 200), covers: ["Ana"] } }
+
+test "an ordinary decrease has no warning" {
+  expect outcome(overpaid()) == (in_credit(800), [])
+  expect recalculate(overpaid()).schedule is :recovery(plan)
+    and plan.deductions.map(each => each.deducted) == [250, 250, 250, 50]
+}
+
+test "a child whom a new order doesn't cover is left out, whatever its kind" {
+  var case = with_ben([("Ana", 200)])
+  expect outcome(case) == (in_credit(1600), [left_out("2026-03-01", "Ben")])
+
+  case.new_orders = [for_ana("2026-03-01")]
+  expect outcome(case) == (in_credit(1600), [left_out("2026-03-01", "Ben")])
+
+  case.new_orders[0].monthly = :by_count([200])
+  expect outcome(case) == (in_credit(1600), [left_out("2026-03-01", "Ben")])
+}
+
+test "a child who's named is covered, even with 0" {
+  expect outcome(with_ben([("Ana", 200), ("Ben", 0)])) == (in_credit(1600), [])
+  expect outcome(with_ben([("Ana", 200), ("Ben", 300)])) == (in_credit(400), [])
+}
+
+test "one day of support under the order is enough to be left out" {
+  var case = with_ben([("Ana", 200)])
+  case.children[1].support_ends = date("2026-03-01")
+  expect outcome(case) == (in_credit(1600), [left_out("2026-03-01", "Ben")])
+
+  case.children[1].support_ends = date("2026-02-28")
+  expect outcome(case) == (in_credit(1600), [])
+}
+
+test "an order leaves a child out only until the next one, even after the statement" {
+  var case = with_ben([("Ana", 200)])
+  case.new_orders.insert(0, flat_order("2030-01-01", 500))
+  case.children[1].support_starts = date("2029-12-31")
+  expect recalculate(case).warnings == [left_out("2026-03-01", "Ben")]
+
+  case.children[1].support_starts = date("2030-01-01")
+  expect recalculate(case).warnings == []
+}
+
+test "an order leaves a child out only from the effective date, but is named by its own" {
+  var case = with_ben([("Ana", 200)])
+  case.new_orders = [for_ana("2026-01-15"), flat_order("2026-03-02", 500)]
+  expect recalculate(case).warnings == [left_out("2026-01-15", "Ben")]
+
+  case.new_orders[1].from = date("2026-03-01")
+  expect recalculate(case).warnings == []
+}
+
+test "an order is in force from its own day, even if only whole months are charged" {
+  var case = with_ben([("Ana", 200)])
+  case.rules.proration = :whole_month
+  case.new_orders[0].from = date("2026-03-10")
+  case.children[1].support_ends = date("2026-03-20")
+  expect recalculate(case).warnings == [left_out("2026-03-10", "Ben")]
+}
+
+test "children who are left out come by the order's date, and then by name" {
+  var case = with_ben([])
+  case.children.push(Child { name: "Abe", support_ends: date("2040-01-31") })
+  case.new_orders = [for_ana("2027-01-01"), for_ana("2026-03-01")]
+  expect recalculate(case).warnings == [
+    left_out("2026-03-01", "Abe"),
+    left_out("2026-03-01", "Ben"),
+    left_out("2027-01-01", "Abe"),
+    left_out("2027-01-01", "Ben"),
+  ]
+}
