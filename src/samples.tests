@@ -76,3 +76,12 @@ pub fn with_ben(amounts: [(Text, Amount)]) -> Case {
   case.new_orders[0].monthly = :per_child(Map.of_pairs(amounts))
   case
 }
+
+// A ruling ends support after January, but it was filed for on May 1 and can't reach further back.
+pub fn ended_by_ruling(support_ends: Str) -> Case {
+  var case = overpaid()
+  case.children[0].support_ends = date(support_ends)
+  case.new_orders = [flat_order("2026-02-01", 0)]
+  case.filed = date("2026-05-01")
+  case
+}

@@ -2,7 +2,8 @@
 import backdate { CertifiedBalance, recalculate }
 import json
 import ../samples {
-  certified, changed_to, date, entry, month, opened_in_debt, with_ben, with_marked_fees,
+  certified, changed_to, date, ended_by_ruling, entry, month, opened_in_debt, with_ben,
+  with_marked_fees,
 }
 import ../sketches { Sketch }
 
@@ -184,4 +185,19 @@ test "the warnings come before the checks, and have no heading if there are none
   at = lines.find_where(line => line.starts_with("  New order: ")) else panic("it's printed")
   expect lines.has("Warnings") == not result.warnings.is_empty()
   expect lines.has("Warnings") == (lines[at + 2] == "Warnings")
+}
+
+test "the report warns of an end date that gets past the limit on backdating" {
+  expected = """
+      New order: a credit of 3,000.00
+
+    Warnings
+      Support for Ana ends on 2026-01-31, so both accounts stop charging it before the change takes effect.
+        If the ruling set that date, it gets past the limit on backdating. Put the original end date
+        in `support_ends`, and enter the ruling as a new order with nothing for this child.
+        If support was always to end then, there's nothing to change.
+
+    Month by month
+    """
+  expect render(recalculate(ended_by_ruling("2026-01-31"))).contains(expected)
 }
