@@ -66,6 +66,7 @@ pub type Check = checks.Check
 // What to check against the ruling
 pub type Warning = warnings.Warning
 pub type ChildLeftOut = warnings.ChildLeftOut
+pub type EndsBeforeChange = warnings.EndsBeforeChange
 
 // The schedule
 pub type Schedule = recalculation.Schedule

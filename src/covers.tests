@@ -163,6 +163,7 @@ fn with_dee(sketch: Sketch, dates: ChildSketch, position: u8) -> Case {
 fn is_about_dee(warning: Warning) -> Bool {
   match warning {
     :child_left_out(facts) => facts.child == "Dee"
+    :ends_before_change(facts) => facts.child == "Dee"
   }
 }
 

@@ -7,7 +7,7 @@ import ./money { Amount, Money }
 import ./orders { MissingAmount, Order }
 import ./recalculation { recalculate }
 import ./sketches { Sketch }
-import ./warnings { ChildLeftOut, Warning }
+import ./warnings { ChildLeftOut, EndsBeforeChange, Warning }
 
 // A new order governs a day once it has begun, unless the day is too long before the filing.
 fn model_is_changed(case: Case, today: Date) -> Bool {
@@ -260,8 +260,22 @@ fn model_children_left_out(case: Case) -> List<Warning> {
   found.keys().sorted().map(((from, child)) => Warning.child_left_out(ChildLeftOut { from, child }))
 }
 
+// Finds each child whose support stops on a day when a new order has begun, but can't yet govern.
+fn model_early_ends(case: Case) -> List<Warning> {
+  var found = List<Warning>()
+  for child in case.children.sorted_by(each => (each.support_ends, each.name[..])) {
+    today = child.support_ends.plus_days(1) else panic("that's a date")
+    if case.new_orders.any(order => order.from <= today) and not model_is_changed(case, today) {
+      facts = EndsBeforeChange { child: child.name, support_ends: child.support_ends }
+      found.push(:ends_before_change(facts))
+    }
+  }
+
+  found
+}
+
 test "a result has exactly the model's warnings, in order" (sketch: Sketch, is_reversed: Bool) {
   var case = sketch.to_case()
   if is_reversed { case.children.reverse() }
-  expect recalculate(case).warnings == model_children_left_out(case)
+  expect recalculate(case).warnings == model_children_left_out(case) + model_early_ends(case)
 }

@@ -9,7 +9,10 @@ import ./cases { Case }
 // cover the child.
 pub data ChildLeftOut { from: Date, child: Text }
 
-pub type Warning = child_left_out(ChildLeftOut)
+// The child's support stops on a day that the new orders reach, but the local rules protect.
+pub data EndsBeforeChange { child: Text, support_ends: Date }
+
+pub type Warning = child_left_out(ChildLeftOut) | ends_before_change(EndsBeforeChange)
 
 pub Warning is Json { tag = :member("kind") }
 
