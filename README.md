@@ -135,6 +135,16 @@ if that child is supported on any day when that order is in force in the new acc
 `through`. A new order replaces the whole of the old one, so `{"Ana": 200}` stops Ben's support too.
 For a ruling about Ana alone, give Ben's amount again. A child who's named with 0 is covered.
 
+**`ends_before_change`** has a `child` and their `support_ends`. It's given if the next day is on or
+after the earliest new order's own date, and before the effective date. An end date changes both
+accounts, so one that the ruling set would get past the limit on backdating. Keep the original date,
+and enter the ruling as a new order. **A case doesn't say who set an end date, so this warning has limits:**
+- It's also given for a date that the ruling never touched, as in examples/new_child.json. Then there's
+  nothing to change.
+- It isn't given if support stops before the earliest new order's date, even if the ruling set that.
+- Nor is it given for any other end date that the ruling moved, earlier or later. That still changes
+  the old account too, so the comparison and the checks may mislead.
+
 ## What's proved
 
 The main claims are on `recalculate`, in src/recalculation.stet. It never panics or loops forever, so

@@ -36,7 +36,17 @@ fn children_left_out(case: Case) -> List<ChildLeftOut> {
   found
 }
 
+fn early_ends(case: Case) -> List<EndsBeforeChange> {
+  requested = case.requested_date()
+  effective = case.effective_date()
+  case.children
+    .filter(child => child.support_ends.plus_days(1) is some(day) and requested <= day < effective)
+    .map(child => EndsBeforeChange { child: child.name, support_ends: child.support_ends })
+    .sorted_by(each => (each.support_ends, each.child[..]))
+}
+
 // The warnings come by kind, then by date, and then by the child's name.
 pub fn warnings_for(case: Case) -> List<Warning> {
   children_left_out(case).map(each => Warning.child_left_out(each))
+    + early_ends(case).map(each => Warning.ends_before_change(each))
 }

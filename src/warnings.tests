@@ -3,7 +3,7 @@ import ./ledger { Balance }
 import ./money { Amount }
 import ./orders { Child, Order }
 import ./recalculation { recalculate }
-import ./samples { date, flat_order, overpaid, with_ben }
+import ./samples { date, ended_by_ruling, flat_order, overpaid, with_ben }
 
 // The new account's last balance, and the warnings.
 fn outcome(case: Case) -> (Balance, List<Warning>) {
@@ -15,6 +15,10 @@ fn in_credit(credit: Amount) -> Balance { Balance { credit } }
 
 fn left_out(from: Str, child: Str) -> Warning {
   :child_left_out(ChildLeftOut { from: date(from), child })
+}
+
+fn ends_early(child: Str, support_ends: Str) -> Warning {
+  :ends_before_change(EndsBeforeChange { child, support_ends: date(support_ends) })
 }
 
 fn for_ana(from: Str) -> Order { Order { ..flat_order(from, 200), covers: ["Ana"] } }
@@ -86,5 +90,30 @@ test "children who are left out come by the order's date, and then by name" {
     left_out("2026-03-01", "Ben"),
     left_out("2027-01-01", "Abe"),
     left_out("2027-01-01", "Ben"),
+  ]
+}
+
+test "a ruling that ends support by an order stops at the limit on backdating" {
+  expect outcome(ended_by_ruling("2033-06-30")) == (in_credit(1200), [])
+  expect outcome(ended_by_ruling("9999-12-31")) == (in_credit(1200), [])
+}
+
+test "support that stops from the order's own date, but before the effective date, ends early" {
+  expect outcome(ended_by_ruling("2026-01-31"))
+    == (in_credit(3000), [ends_early("Ana", "2026-01-31")])
+  expect outcome(ended_by_ruling("2026-04-29"))
+    == (in_credit(1220), [ends_early("Ana", "2026-04-29")])
+  expect recalculate(ended_by_ruling("2026-04-30")).warnings == []
+  expect recalculate(ended_by_ruling("2026-01-30")).warnings == []
+}
+
+test "early ends come by date, and then by name" {
+  var case = ended_by_ruling("2026-03-31")
+  case.children.push(Child { name: "Abe", support_ends: date("2026-03-31") })
+  case.children.push(Child { name: "Cy", support_ends: date("2026-02-28") })
+  expect recalculate(case).warnings == [
+    ends_early("Cy", "2026-02-28"),
+    ends_early("Abe", "2026-03-31"),
+    ends_early("Ana", "2026-03-31"),
   ]
 }
