@@ -2,8 +2,8 @@
 import backdate { CertifiedBalance, recalculate }
 import json
 import ../samples {
-  certified, changed_to, date, ended_by_ruling, entry, month, opened_in_debt, with_ben,
-  with_marked_fees,
+  certified, changed_to, date, ended_by_ruling, entry, flat_order, month, opened_in_debt, overpaid,
+  with_ben, with_marked_fees,
 }
 import ../sketches { Sketch }
 
@@ -200,4 +200,19 @@ test "the report warns of an end date that gets past the limit on backdating" {
     Month by month
     """
   expect render(recalculate(ended_by_ruling("2026-01-31"))).contains(expected)
+}
+
+test "the report warns of a later old order that the new orders replace" {
+  var case = overpaid()
+  case.old_orders.push(flat_order("2026-05-01", 900))
+  expected = """
+      New order: a credit of 800.00
+
+    Warnings
+      The old order of 2026-05-01 is later than the first new order, but the new orders replace it.
+        If the ruling left it standing, list it in `new_orders` too.
+
+    Month by month
+    """
+  expect render(recalculate(case)).contains(expected)
 }
