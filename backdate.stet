@@ -67,6 +67,7 @@ pub type Check = checks.Check
 pub type Warning = warnings.Warning
 pub type ChildLeftOut = warnings.ChildLeftOut
 pub type EndsBeforeChange = warnings.EndsBeforeChange
+pub type OldOrderReplaced = warnings.OldOrderReplaced
 
 // The schedule
 pub type Schedule = recalculation.Schedule

@@ -7,7 +7,7 @@ import ./money { Amount, Money }
 import ./orders { MissingAmount, Order }
 import ./recalculation { recalculate }
 import ./sketches { Sketch }
-import ./warnings { ChildLeftOut, EndsBeforeChange, Warning }
+import ./warnings { ChildLeftOut, EndsBeforeChange, OldOrderReplaced, Warning }
 
 // A new order governs a day once it has begun, unless the day is too long before the filing.
 fn model_is_changed(case: Case, today: Date) -> Bool {
@@ -274,8 +274,18 @@ fn model_early_ends(case: Case) -> List<Warning> {
   found
 }
 
+// Finds each old order that starts while a new order of an earlier date stands.
+fn model_replaced_orders(case: Case) -> List<Warning> {
+  case.old_orders.map(order => order.from).sorted().filter_map(from => {
+    latest = try case.new_orders.map(order => order.from).filter(each => each <= from).max()
+    if latest == from { return none }
+    Warning.old_order_replaced(OldOrderReplaced { from })
+  })
+}
+
 test "a result has exactly the model's warnings, in order" (sketch: Sketch, is_reversed: Bool) {
   var case = sketch.to_case()
   if is_reversed { case.children.reverse() }
-  expect recalculate(case).warnings == model_children_left_out(case) + model_early_ends(case)
+  expect recalculate(case).warnings
+    == model_children_left_out(case) + model_early_ends(case) + model_replaced_orders(case)
 }

@@ -12,7 +12,13 @@ pub data ChildLeftOut { from: Date, child: Text }
 // The child's support stops on a day that the new orders reach, but the local rules protect.
 pub data EndsBeforeChange { child: Text, support_ends: Date }
 
-pub type Warning = child_left_out(ChildLeftOut) | ends_before_change(EndsBeforeChange)
+// The old order of this date is later than the earliest new order, and no new order has its date.
+pub data OldOrderReplaced { from: Date }
+
+pub type Warning =
+  | child_left_out(ChildLeftOut)
+  | ends_before_change(EndsBeforeChange)
+  | old_order_replaced(OldOrderReplaced)
 
 pub Warning is Json { tag = :member("kind") }
 

@@ -55,6 +55,10 @@ fn warning_lines(warning: Warning) -> List<Text> {
       "in `support_ends`, and enter the ruling as a new order with nothing for this child.",
       "If support was always to end then, there's nothing to change.",
     ]
+    :old_order_replaced(facts) => [
+      "The old order of {facts.from} is later than the first new order, but the new orders replace it.",
+      "If the ruling left it standing, list it in `new_orders` too.",
+    ]
   }
 }
 
