@@ -145,6 +145,10 @@ and enter the ruling as a new order. **A case doesn't say who set an end date, s
 - Nor is it given for any other end date that the ruling moved, earlier or later. That still changes
   the old account too, so the comparison and the checks may mislead.
 
+**`old_order_replaced`** has the date, `from`, of an old order that's later than the earliest new order's
+own date. It isn't given if a new order has the same date. From the effective date on, the new orders
+replace every old one, so list one that the ruling left standing in `new_orders` too.
+
 ## What's proved
 
 The main claims are on `recalculate`, in src/recalculation.stet. It never panics or loops forever, so

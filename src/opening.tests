@@ -2,7 +2,7 @@
 import ./cases { Case, CertifiedBalance }
 import ./ledger { Balance }
 import ./orders { Child, Proration }
-import ./recalculation { recalculate }
+import ./recalculation { recalculate, Recalculation }
 import ./samples { certified, date, entry, flat_order, month, opened_in_debt, owing }
 import ./sketches { replace_history, Sketch }
 
@@ -126,11 +126,17 @@ test "starting partway loses nothing" (sketch: Sketch) {
     partway = recalculate(case)
     expect partway.months == whole.months[at + 1..]
     expect partway.schedule == whole.schedule
+    expect partway.warnings == whole.warnings
 
-    // Nor does it need the old orders that had been replaced by then.
+    // Nor does it need the old orders that had been replaced by then, or warn of those.
     begun = case.old_orders.map(order => order.from).filter(from => from <= row.month.last_day())
     if begun.max() is some(from) { case.old_orders.retain(order => order.from >= from) }
-    expect recalculate(case) == partway
+    warnings = partway.warnings.filter(warning => {
+      :old_order_replaced(facts) = warning else return true
+      case.old_orders.any(order => order.from == facts.from)
+    })
+
+    expect recalculate(case) == Recalculation { ..partway, warnings }
   }
 }
 

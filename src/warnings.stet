@@ -51,8 +51,18 @@ fn early_ends(case: Case) -> List<EndsBeforeChange> {
     .sorted_by(each => (each.support_ends, each.child[..]))
 }
 
+fn replaced_orders(case: Case) -> List<OldOrderReplaced> {
+  requested = case.requested_date()
+  new_dates = Set.of(case.new_orders.map(order => order.from))
+  case.old_orders
+    .filter(order => order.from > requested and not new_dates.has(order.from))
+    .map(order => OldOrderReplaced { from: order.from })
+    .sorted_by(each => each.from)
+}
+
 // The warnings come by kind, then by date, and then by the child's name.
 pub fn warnings_for(case: Case) -> List<Warning> {
   children_left_out(case).map(each => Warning.child_left_out(each))
     + early_ends(case).map(each => Warning.ends_before_change(each))
+    + replaced_orders(case).map(each => Warning.old_order_replaced(each))
 }

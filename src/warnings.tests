@@ -3,7 +3,7 @@ import ./ledger { Balance }
 import ./money { Amount }
 import ./orders { Child, Order }
 import ./recalculation { recalculate }
-import ./samples { date, ended_by_ruling, flat_order, overpaid, with_ben }
+import ./samples { date, ended_by_ruling, flat_order, overpaid, owing, with_ben }
 
 // The new account's last balance, and the warnings.
 fn outcome(case: Case) -> (Balance, List<Warning>) {
@@ -20,6 +20,8 @@ fn left_out(from: Str, child: Str) -> Warning {
 fn ends_early(child: Str, support_ends: Str) -> Warning {
   :ends_before_change(EndsBeforeChange { child, support_ends: date(support_ends) })
 }
+
+fn replaced(from: Str) -> Warning { :old_order_replaced(OldOrderReplaced { from: date(from) }) }
 
 fn for_ana(from: Str) -> Order { Order { ..flat_order(from, 200), covers: ["Ana"] } }
 
@@ -116,4 +118,26 @@ test "early ends come by date, and then by name" {
     ends_early("Abe", "2026-03-31"),
     ends_early("Ana", "2026-03-31"),
   ]
+}
+
+test "a later old order is replaced, unless it's a new order too" {
+  var case = overpaid()
+  case.old_orders.push(flat_order("2026-05-01", 900))
+  expect outcome(case) == (in_credit(800), [replaced("2026-05-01")])
+
+  case.new_orders.push(flat_order("2026-05-01", 900))
+  expect outcome(case) == (owing(200, 0), [])
+}
+
+test "an old order of the new order's own date is meant to be replaced" {
+  var case = overpaid()
+  case.old_orders.push(flat_order("2026-03-01", 900))
+  expect outcome(case) == (in_credit(800), [])
+}
+
+test "replaced orders come by date, from before the effective date to after the statement" {
+  var case = overpaid()
+  case.filed = date("2026-05-01")
+  case.old_orders.extend([flat_order("2031-01-01", 900), flat_order("2026-03-02", 700)])
+  expect recalculate(case).warnings == [replaced("2026-03-02"), replaced("2031-01-01")]
 }
