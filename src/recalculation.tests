@@ -1,5 +1,5 @@
 import ./orders { Child }
-import ./samples { changed_to, date, flat_order, month }
+import ./samples { changed_to, date, flat_order, month, overpaid }
 
 fn future_payments(case: Case) -> List<Amount> {
   match recalculate(case).schedule {
@@ -23,6 +23,19 @@ test "recovery follows later steps of the order, and stops when support ends" {
   case.children[0].support_ends = date("2026-09-15")
   expect future_payments(case) == [150, 200, 150]
   expect recalculate(case).schedule is :recovery(plan) and plan.unrecovered == 400
+}
+
+// What's deducted and what's unrecovered, when a credit of 800 is to be spread over 24 months.
+fn slow_recovery(support_ends: Str, minimum: Amount = 150) -> (List<Amount>, Amount) {
+  var case = overpaid()
+  case.children[0].support_ends = date(support_ends)
+  case.rules.recovery = recovery.Rules { months: 24, protected_minimum: minimum }
+  :recovery(plan) = recalculate(case).schedule else panic("there's a credit")
+  (plan.deductions.map(each => each.deducted), plan.unrecovered)
+}
+
+test "a credit that fits above the minimum is recovered before support ends" {
+  expect slow_recovery("2026-10-31") == ([200, 200, 200, 200], 0)
 }
 
 test "arrears are still collected after support has ended" {
