@@ -182,6 +182,41 @@ test "a parent who follows the schedule ends where it says" (sketch: Sketch) {
   expect recalculate(case).months.last()?.revised.closing == promised
 }
 
+// What each month deducts, when each has this much room above the minimum.
+fn model_deductions(share: Int, credit: Int, rooms: [Int]) -> List<Int> {
+  var left = credit, deductions = List<Int>()
+  for room in rooms {
+    deductions.push(min(share, min(left, room)))
+    left -= deductions[deductions.size - 1]
+  }
+
+  deductions
+}
+
+test "the even share is raised just enough to recover all that the minimum allows" (
+  sketch: Sketch,
+) {
+  case = sketch.to_case()
+  result = recalculate(case)
+  :recovery(plan) = result.schedule else return
+  credit = result.months[result.months.size - 1].revised.closing.credit.units
+  rules = case.rules.recovery
+  future = months_later(case.through, 1).through(months_later(case.through, 72))
+  rooms =
+    future.map(period => max(model_support(case, period, true) - rules.protected_minimum.units, 0))
+
+  most = min(credit, rooms.sum())
+  expect plan.unrecovered.units == credit - most
+
+  deducted = future.map(
+    period => plan.deductions.first_where(each => each.month == period)?.deducted.units else 0
+  )
+  even = credit.ceil_div(rules.months)
+  share = max(even, deducted.max() else 0)
+  expect deducted == model_deductions(share, credit, rooms)
+  expect share == even or model_deductions(share - 1, credit, rooms).sum() < most
+}
+
 test "less support never leaves the paying parent owing more, nor more support less" (
   sketch: Sketch,
 ) {

@@ -71,6 +71,17 @@ spec fn Schedule.recovers_promptly(self, case: Case, credit: Amount) -> Bool {
   }
 }
 
+// Credit is reported as unrecovered only if no future month pays more than the protected minimum.
+spec fn Schedule.recovers_all_it_can(self, case: Case) -> Bool {
+  :recovery(plan) = self else return true
+  minimum = case.rules.recovery.protected_minimum
+  plan.unrecovered == 0 or every month: YearMonth {
+    month <= case.through
+      or case.revised_support(month) <= minimum.units
+      or any each in plan.deductions { each.month == month and each.to_pay <= minimum }
+  }
+}
+
 // The installment is the same each month, and is the fixed one if there is one. It stops early only
 // when the debt is gone. One that's worked out clears the debt, unless the calendar has ended.
 spec fn Schedule.catches_up(self, case: Case, debt: Balance) -> Bool {
@@ -116,7 +127,7 @@ fn last_supported_month(case: Case) -> YearMonth {
 fn schedule_for(case: Case, balance: Balance) -> Schedule {
   require case.children.size > 0
   claim if succeeds { result.settles(balance) and result.keeps_minimum(case) }
-  claim if succeeds { result.charges_support(case) }
+  claim if succeeds { result.charges_support(case) and result.recovers_all_it_can(case) }
   claim if succeeds { result.recovers_promptly(case, balance.credit) }
   claim if succeeds {
     result.catches_up(case, balance) and result.asks_least(case, balance)
@@ -225,6 +236,7 @@ pub fn recalculate(case: Case) -> Recalculation {
   }
 
   claim if succeeds { result.schedule.keeps_minimum(case) }
+  claim if succeeds { result.schedule.recovers_all_it_can(case) }
   claim if succeeds { result.schedule.charges_support(case) }
   claim if succeeds {
     result.months.last() is some(last)
