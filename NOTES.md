@@ -25,6 +25,7 @@ in full. A needless warning seemed safer than a missing one.
 12. A marked expense never changes a balance of the old account, or a check.
 13. Whenever there's a result, each marked expense is counted exactly once, in full, in the new account.
 14. A result has exactly the warnings that README.md lists, and none of them changes a figure.
+15. Credit is reported as unrecovered only if no future month pays more than the protected minimum.
 
 ## Other rules
 - Without an `opening_balance`, the account starts empty, in the month of the first order or payment.
@@ -58,8 +59,10 @@ in full. A needless warning seemed safer than a missing one.
 - Credit is used at the end of a month, for the support that the month's payments didn't cover.
 - The protected minimum covers only the months after the statement. In a past month, credit covers
   any support that wasn't paid, however little was paid.
-- A deduction is the credit divided by `months`, rounded up to a cent, or less if the credit runs out
-  or the protected minimum holds it back. A month whose support is at or below the minimum has none.
+- A deduction is the credit divided by `months`, rounded up to a cent. If that would leave credit when
+  support ends, it's raised to the smallest amount that recovers as much as the minimum allows. A month
+  deducts less if the credit runs out or the minimum holds it back, and nothing if its support is at or
+  below the minimum.
 - Credit that future months can't absorb is reported as left over. A refund is for the court to say.
 - Catch-up installments go on after support ends, and interest runs until the arrears are paid.
 - Warnings sort names by their Unicode code points, so `Zoe` comes before `ana`.

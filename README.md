@@ -66,7 +66,7 @@ same goes for a child whose `support_starts` is on or before the order's date.
 | `yearly_interest_percent` | Simple interest on arrears, to three decimal places |
 | `no_extra_interest_through?` | The last month in which the change can't add interest |
 | `catch_up` | The most `months` to take, and a fixed `installment?`. Without one, it's the smallest that clears the debt in time |
-| `recovery` | The `months` to spread a credit over, and the `protected_minimum`, which may make it take longer |
+| `recovery` | The `months` to spread a credit over, and the `protected_minimum`, which may make it take longer. If support would end first, the deduction is raised just enough to recover all that the minimum allows |
 
 NOTES.md has the details of rounding, timing and refusals.
 
@@ -205,9 +205,11 @@ Whenever it returns a result, with an opening balance or without, all of this ho
 - Each month's support is what the new account would charge for that month.
 - A month with a deduction still pays at least the protected minimum, and no month has two. The minimum
   protects only the months after `through`. Up to then, credit can cover all of a month's support.
-- Each deduction is the credit divided by `recovery.months`, rounded up to a cent, unless the credit
-  runs out or the minimum holds it back. While credit is left, no month with support above the minimum
-  is passed over.
+- Each month deducts the same share, unless the credit runs out or the minimum holds it back. While
+  credit is left, no month with support above the minimum is passed over.
+- That share is the credit divided by `recovery.months`, rounded up to a cent. It's higher only if each
+  smaller share from there up would leave credit while some month still paid more than the minimum.
+- Credit is reported as unrecovered only if no future month pays more than the protected minimum.
 - The deductions and what's reported as unrecovered add up to the credit.
 - Catching up starts in the month after `through`. Each month pays the installment, or what's owed if
   that's less, and has the interest and balance that the rules give. It stops when the debt is gone

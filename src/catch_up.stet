@@ -85,7 +85,7 @@ pub spec fn clears(
   owing_in(debt).after_months(supports, extra, priority, rate) == Owing { arrears: 0, interest: 0 }
 }
 
-spec fn supports_in(future: [FutureMonth]) -> [Int] { future.map(each => each.support.units) }
+pub spec fn supports_in(future: [FutureMonth]) -> [Int] { future.map(each => each.support.units) }
 
 // The part of a shortfall that falls on this debt.
 spec fn Owing.unpaid(self, debt: Debt, short: Int, support: Int, priority: Priority) -> Int {

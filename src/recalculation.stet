@@ -1,6 +1,8 @@
 // Recalculates a case after its order has been changed retroactively.
 must only panic explicitly
 
+part proofs/recalculation
+
 import json { Json }
 import time { Date, YearMonth }
 import ./calendar
@@ -64,11 +66,19 @@ spec fn Schedule.charges_support(self, case: Case) -> Bool {
 // only if its support is at or below the minimum.
 spec fn Schedule.recovers_promptly(self, case: Case, credit: Amount) -> Bool {
   :recovery(plan) = self else return true
-  plan.takes_shares(credit, case.rules.recovery) and every month: YearMonth {
-    if month > case.through and plan.passes_over(month) {
-      case.revised_support(month) <= case.rules.recovery.protected_minimum.units
+  rules = case.rules.recovery
+  plan.takes_shares(plan.share(credit, rules), credit, rules.protected_minimum)
+    and every month: YearMonth {
+      if month > case.through and plan.passes_over(month) {
+        case.revised_support(month) <= rules.protected_minimum.units
+      }
     }
-  }
+}
+
+// The even share is raised only as far as it takes to recover all that the minimum allows.
+spec fn Schedule.deducts_least(self, case: Case, credit: Amount) -> Bool {
+  :recovery(plan) = self else return true
+  plan.deducts_least(credit, future_supports(case), case.rules.recovery)
 }
 
 // Credit is reported as unrecovered only if no future month pays more than the protected minimum.
@@ -111,6 +121,12 @@ spec fn catch_up_supports(case: Case) -> [Int] {
     .map(n => case.revised_support(case.through.plus_months(n) else case.through))
 }
 
+// The support in each month after the statement, to the end of the calendar.
+spec fn future_supports(case: Case) -> [Int] {
+  range_list(1, calendar.months_left(case.through) + 1)
+    .map(n => case.revised_support(case.through.plus_months(n) else case.through))
+}
+
 fn last_supported_month(case: Case) -> YearMonth {
   claim every month: YearMonth { month <= result or case.revised_support(month) == 0 }
 
@@ -127,8 +143,12 @@ fn last_supported_month(case: Case) -> YearMonth {
 fn schedule_for(case: Case, balance: Balance) -> Schedule {
   require case.children.size > 0
   claim if succeeds { result.settles(balance) and result.keeps_minimum(case) }
-  claim if succeeds { result.charges_support(case) and result.recovers_all_it_can(case) }
+  claim if succeeds {
+    result.charges_support(case) and result.recovers_all_it_can(case)
+  }
+
   claim if succeeds { result.recovers_promptly(case, balance.credit) }
+  claim if succeeds { result.deducts_least(case, balance.credit) }
   claim if succeeds {
     result.catches_up(case, balance) and result.asks_least(case, balance)
   }
@@ -136,13 +156,15 @@ fn schedule_for(case: Case, balance: Balance) -> Schedule {
   rules = case.rules
   revised_orders = case.revised_orders()
   if balance.credit > 0 {
-    plan = recovery.plan(
+    needed = recovery.months_needed(
       balance.credit,
       case.through,
       last_supported_month(case),
       rules.recovery,
       month => support_for(month, revised_orders, case.children, rules.proration),
     )
+    plan = recovery.plan(balance.credit, needed, rules.recovery)
+    proof recovery_fits_case(case, balance.credit, last_supported_month(case), needed, plan)
     return :recovery(plan)
   }
 
@@ -241,6 +263,11 @@ pub fn recalculate(case: Case) -> Recalculation {
   claim if succeeds {
     result.months.last() is some(last)
       and result.schedule.recovers_promptly(case, last.revised.closing.credit)
+  }
+
+  claim if succeeds {
+    result.months.last() is some(last)
+      and result.schedule.deducts_least(case, last.revised.closing.credit)
   }
 
   claim if succeeds {

@@ -1,4 +1,4 @@
-import ./orders { Child }
+import ./orders { Child, Order }
 import ./samples { changed_to, date, flat_order, month, overpaid }
 
 fn future_payments(case: Case) -> List<Amount> {
@@ -21,8 +21,8 @@ test "recovery follows later steps of the order, and stops when support ends" {
   var case = changed_to(300)
   case.new_orders.push(flat_order("2026-08-01", 400))
   case.children[0].support_ends = date("2026-09-15")
-  expect future_payments(case) == [150, 200, 150]
-  expect recalculate(case).schedule is :recovery(plan) and plan.unrecovered == 400
+  expect future_payments(case) == [150, 150, 150]
+  expect recalculate(case).schedule is :recovery(plan) and plan.unrecovered == 350
 }
 
 // What's deducted and what's unrecovered, when a credit of 800 is to be spread over 24 months.
@@ -36,6 +36,29 @@ fn slow_recovery(support_ends: Str, minimum: Amount = 150) -> (List<Amount>, Amo
 
 test "a credit that fits above the minimum is recovered before support ends" {
   expect slow_recovery("2026-10-31") == ([200, 200, 200, 200], 0)
+}
+
+test "a raised deduction is the smallest that makes up for a short last month" {
+  expect slow_recovery("2026-10-20") == ([230.65, 230.65, 230.65, 108.05], 0)
+}
+
+test "a raised deduction still stops at the minimum" {
+  expect slow_recovery("2026-10-31", minimum: 250) == ([150, 150, 150, 150], 200)
+  expect slow_recovery("2026-10-15") == ([250, 250, 250, 43.55], 6.45)
+}
+
+test "an even share that recovers everything isn't raised" {
+  expect slow_recovery("2033-06-30") == (List.filled(23, Amount(33.34)) + [33.18], 0)
+}
+
+test "a missing amount is refused only in a month that the even share reaches" {
+  var case = overpaid()
+  case.new_orders.push(Order { from: date("2026-11-01"), monthly: :by_count([]) })
+  expect future_payments(case) == [150, 150, 150, 350]
+
+  case.rules.recovery.months = 24
+  expect refusal(case)
+    == "by_count [] has no amount for a child count of 1, which is needed on 2026-11-01"
 }
 
 test "arrears are still collected after support has ended" {

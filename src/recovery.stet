@@ -1,11 +1,15 @@
 // Gives an overpayment back by deducting it from future support.
 must only panic explicitly
 
+part proofs/recovery
+
 import time { YearMonth }
-import ./money { Amount }
+import ./money { Amount, Money }
 import ./calendar { Months }
+import ./catch_up { FutureMonth, supports_in }
 
 // The credit is spread evenly over `months`, and takes longer where the minimum holds it back.
+// It comes back faster if support would otherwise end first.
 pub data Rules { months: Months, protected_minimum: Amount }
 
 pub data Deduction {
@@ -36,12 +40,19 @@ pub spec fn Schedule.accounts_for(self, credit: Amount) -> Bool {
   @deductions.sum(each => each.deducted.units) + @unrecovered.units == credit.units
 }
 
-// Each deduction is the even share, unless the credit runs out or the minimum holds it back.
-pub spec fn Schedule.takes_shares(self, credit: Amount, rules: Rules) -> Bool {
-  share = (credit.units + rules.months - 1) / rules.months
+// The credit divided by `months`, in cents and rounded up.
+pub spec fn Rules.even_cents(self, credit: Amount) -> Int { (credit.units + @months - 1) / @months }
+
+// The schedule's share in cents, which is the even one unless some month deducts more.
+pub spec fn Schedule.share(self, credit: Amount, rules: Rules) -> Int {
+  max(rules.even_cents(credit), @deductions.map(each => each.deducted.units).max() else 0)
+}
+
+// Each deduction is this share, unless the credit runs out or the minimum holds it back.
+pub spec fn Schedule.takes_shares(self, share: Int, credit: Amount, minimum: Amount) -> Bool {
   every at, each in @deductions {
     held = if at == 0 { credit } else { @deductions[at - 1].credit_left }
-    room = each.support - rules.protected_minimum
+    room = each.support - minimum
     each.deducted.units == min(share, min(held.units, room.units))
       and each.credit_left == held - each.deducted
   }
@@ -53,50 +64,187 @@ pub spec fn Schedule.passes_over(self, month: YearMonth) -> Bool {
     and (@unrecovered > 0 or any each in @deductions { each.month > month })
 }
 
-// Plans deductions in the months after `after`, up to and including `last`.
-pub fn plan<E>(
+// The most that this share can recover from months with these amounts of support, in cents.
+pub spec fn recoverable(share: Int, supports: [Int], minimum: Amount) -> Int {
+  supports.sum(support => min(share, max(support - minimum.units, 0)))
+}
+
+// This share would leave credit, although some month would still pay more than the minimum.
+pub spec fn falls_short(share: Int, credit: Amount, supports: [Int], minimum: Amount) -> Bool {
+  recoverable(share, supports, minimum) < credit.units
+    and any support in supports { support - share > minimum.units }
+}
+
+// The share is raised only past those that fall short.
+pub spec fn Schedule.deducts_least(self, credit: Amount, supports: [Int], rules: Rules) -> Bool {
+  every less in rules.even_cents(credit)..@share(credit, rules) {
+    falls_short(less, credit, supports, rules.protected_minimum)
+  }
+}
+
+// Each deduction is from one of these months, in their order. One is passed over only if it has
+// nothing above the minimum.
+pub spec fn keeps_to(schedule: Schedule, future: [FutureMonth], minimum: Amount) -> Bool {
+  (every each in schedule.deductions {
+    any due in future { due.month == each.month and due.support == each.support }
+  })
+    and every due in future {
+      due.support <= minimum or not schedule.passes_over(due.month)
+    }
+}
+
+// These are the months that come straight after `after`.
+pub spec fn follow(after: YearMonth, future: [FutureMonth]) -> Bool {
+  every at, each in future { after.months_until(each.month) == at + 1 }
+}
+
+fn Rules.even_share(self, credit: Amount) -> Amount {
+  claim result.units == @even_cents(credit)
+
+  credit.div(@months, :up)
+}
+
+// The months after `after`, until the even share has recovered the credit or `last` is over. No
+// later month is worked out, since a case isn't refused for an amount that it doesn't need.
+pub fn months_needed<E>(
   credit: Amount,
   after: YearMonth,
   last: YearMonth,
   rules: Rules,
   support_in: pure fn(YearMonth) -> Amount fails E,
-) -> Schedule {
-  claim if succeeds { result.protects(rules.protected_minimum, after) }
-  claim if succeeds { result.accounts_for(credit) }
+) -> List<FutureMonth> {
+  claim if succeeds { follow(after, result) }
   claim if succeeds {
-    every each in result.deductions { each.support == support_in(each.month) }
+    every each in result { each.support == support_in(each.month) }
   }
 
-  claim if succeeds { result.takes_shares(credit, rules) }
   claim if succeeds {
-    every each: YearMonth {
-      if after < each <= last and result.passes_over(each) {
-        support_in(each) returns due and due <= rules.protected_minimum
-      }
-    }
+    result.size >= after.months_until(last)
+      or recoverable(rules.even_cents(credit), supports_in(result), rules.protected_minimum)
+        >= credit.units
   }
 
-  even_share = credit.div(rules.months, :up)
-  var deductions = List<Deduction>(), credit_left = credit, month = after
+  share = rules.even_share(credit)
+  var future = List<FutureMonth>(), credit_left = credit, month = after
   while credit_left > 0 and month < last {
-    invariant month >= (deductions.last()?.month else after)
-    invariant credit_left == (deductions.last()?.credit_left else credit)
-    invariant Schedule { deductions, unrecovered: credit_left }.takes_shares(credit, rules)
-    invariant every each in deductions { each.month <= month }
-    invariant every past: YearMonth {
-      if after < past <= month and every each in deductions { each.month != past } {
-        support_in(past) returns due and due <= rules.protected_minimum
-      }
-    }
+    decreases month.months_until(last)
+    invariant follow(after, future) and after.months_until(month) == future.size
+    invariant credit_left.units == max(
+      credit.units - recoverable(share.units, supports_in(future), rules.protected_minimum),
+      0,
+    )
 
     month = month.plus_months(1) else panic("the last month is still to come")
     support = support_in(month)
-    deducted = min(min(even_share, credit_left), support - rules.protected_minimum)
-    if deducted <= 0 { continue }
+    future.push(FutureMonth { month, support })
+    credit_left -= deduction(share, credit_left, support, rules.protected_minimum)
+  }
+
+  future
+}
+
+// A month deducts the share, unless the credit runs out or the minimum holds it back.
+fn deduction(share: Amount, credit_left: Amount, support: Amount, minimum: Amount) -> Amount {
+  if support > minimum { min(min(share, credit_left), support - minimum) } else { 0 }
+}
+
+fn deduct(share: Amount, credit: Amount, future: [FutureMonth], minimum: Amount) -> Schedule {
+  proved require share > 0 or credit == 0
+  claim result.accounts_for(credit) and result.takes_shares(share.units, credit, minimum)
+  claim every after: YearMonth {
+    if follow(after, future) {
+      result.protects(minimum, after) and keeps_to(result, future, minimum)
+    }
+  }
+
+  claim result.unrecovered.units
+    == max(credit.units - recoverable(share.units, supports_in(future), minimum), 0)
+  claim if result.could_recover_more(minimum) {
+    falls_short(share.units, credit, supports_in(future), minimum)
+  }
+
+  var deductions = List<Deduction>(), credit_left = credit
+  for at, FutureMonth { month, support } in future {
+    invariant credit_left == (deductions.last()?.credit_left else credit)
+    invariant Schedule { deductions, unrecovered: credit_left }.takes_shares(
+      share.units, credit, minimum,
+    )
+    invariant credit_left.units
+      == max(credit.units - recoverable(share.units, supports_in(future)[..at], minimum), 0)
+    invariant every each in deductions {
+      future[..at].has(FutureMonth { month: each.month, support: each.support })
+    }
+
+    invariant every after: YearMonth {
+      if follow(after, future) {
+        Schedule { deductions, unrecovered: credit_left }.protects(minimum, after)
+          and keeps_to(Schedule { deductions, unrecovered: credit_left }, future[..at], minimum)
+      }
+    }
+
+    deducted = deduction(share, credit_left, support, minimum)
+    if deducted == 0 { continue }
 
     credit_left -= deducted
     deductions.push(Deduction { month, support, deducted, to_pay: support - deducted, credit_left })
   }
 
   Schedule { deductions, unrecovered: credit_left }
+}
+
+fn Schedule.could_recover_more(self, minimum: Amount) -> Bool {
+  @unrecovered > 0 and @deductions.any(each => each.to_pay > minimum)
+}
+
+// Deducts the even share, or else the smallest that recovers as much as the minimum allows.
+pub fn plan(credit: Amount, future: [FutureMonth], rules: Rules) -> Schedule {
+  claim result.accounts_for(credit)
+  claim every after: YearMonth {
+    if follow(after, future) {
+      result.protects(rules.protected_minimum, after)
+        and keeps_to(result, future, rules.protected_minimum)
+    }
+  }
+
+  claim result.takes_shares(result.share(credit, rules), credit, rules.protected_minimum)
+  claim result.deducts_least(credit, supports_in(future), rules)
+  claim result.unrecovered == 0
+    or every each in result.deductions { each.to_pay <= rules.protected_minimum }
+  claim if recoverable(rules.even_cents(credit), supports_in(future), rules.protected_minimum)
+      >= credit.units {
+    result.unrecovered == 0 and result.share(credit, rules) == rules.even_cents(credit)
+  }
+
+  minimum = rules.protected_minimum
+  even = deduct(rules.even_share(credit), credit, future, minimum)
+  proof takes_own_share(even, rules.even_cents(credit), credit, rules)
+  if not even.could_recover_more(minimum) { return even }
+
+  // A larger share never recovers less, so a binary search finds the smallest.
+  var too_little = rules.even_share(credit), enough = credit
+  var best = deduct(enough, credit, future, minimum)
+  while enough - too_little > 0.01 {
+    invariant rules.even_cents(credit) <= too_little.units and too_little <= enough <= credit
+    invariant best == deduct(enough, credit, future, minimum)
+      and not best.could_recover_more(minimum)
+    invariant falls_short(too_little.units, credit, supports_in(future), minimum)
+
+    middle: Amount = Money.units((too_little.units + enough.units) / 2)
+    schedule = deduct(middle, credit, future, minimum)
+    if schedule.could_recover_more(minimum) {
+      too_little = middle
+    } else {
+      enough = middle
+      best = schedule
+    }
+  }
+
+  proof takes_own_share(best, enough.units, credit, rules)
+  prove every less in 0..=too_little.units {
+    falls_short(less, credit, supports_in(future), minimum)
+  } by {
+    less_falls_short(less, too_little.units, credit, supports_in(future), minimum)
+  }
+
+  best
 }

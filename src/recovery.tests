@@ -5,7 +5,8 @@ fn plan_for(credit: Amount, months: Months, supports: [Amount]) -> Schedule {
   after = month("2026-12")
   last = after.plus_months(supports.size) else panic("that's within the calendar")
   rules = Rules { months, protected_minimum: 200 }
-  plan(credit, after, last, rules, each => supports[after.months_until(each) - 1])
+  needed = months_needed(credit, after, last, rules, each => supports[after.months_until(each) - 1])
+  plan(credit, needed, rules)
 }
 
 fn Schedule.amounts(self) -> List<Amount> { @deductions.map(each => each.deducted) }
@@ -35,4 +36,14 @@ test "credit that's left when support ends is reported" {
 
 test "a cent can be spread over any number of months" {
   expect plan_for(0.01, Int.max_value(), [500]).amounts() == [0.01]
+}
+
+test "a raised share makes up for the months that have less room" {
+  expect plan_for(100, 10, [210, 150, 900, 900]).amounts() == [10, 45, 45]
+  expect plan_for(100, 10, [900, 900, 900]).amounts() == [33.34, 33.34, 33.32]
+}
+
+test "the largest credit is recovered from the largest support" {
+  most: Amount = 1_000_000_000_000_000
+  expect plan_for(most, Int.max_value(), [most; 100]).amounts() == [10_000_000_000_000; 100]
 }

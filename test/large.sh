@@ -29,9 +29,14 @@ make_case 300 9999 9999-12 6 | "$PROGRAM" > out
 grep -qF "New order: a credit of 11,997,600.00" out
 [ "$(grep -c '15  payment ' out)" = 239976 ]
 
-# The longest schedules, which run to the end of the calendar.
+# A cent a month would leave 0.36 of this credit when the calendar ends, so it's raised to two.
 make_case 300 2 0002-12 6 | "$PROGRAM" > out
-tail -n 1 out | grep -qF "0.36 can't be recovered"
+tail -n 1 out | grep -qE '^5002-12 +300.00 +0.02 +299.98 +0.00$'
+
+# The longest schedules, which run to the end of the calendar.
+make_case 100.01 2 0002-12 6 | "$PROGRAM" > out
+tail -n 2 out | grep -qE '^9999-12 +100.01 +0.01 +100.00 +2,400.24$'
+tail -n 1 out | grep -qF "2,400.24 can't be recovered"
 
 make_case 100000 2 0002-12 0 | "$PROGRAM" --json > out
 grep -qF '"remaining":{"arrears":0.00,"interest":0.00,"credit":0.00}' out
