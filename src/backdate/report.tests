@@ -216,3 +216,20 @@ test "the report warns of a later old order that the new orders replace" {
     """
   expect render(recalculate(case)).contains(expected)
 }
+
+test "the report warns of months that credit took below the minimum" {
+  var case = overpaid()
+  case.through = month("2026-08")
+  expected = """
+      New order: nothing owed
+
+    Warnings
+      Credit was used in place of payment, and left support short of the protected minimum.
+        The first such month is 2026-07, and the last is 2026-08. The total shortfall is 300.00.
+        The balance counts that as paid. Check that every payment is listed, and whether the ruling
+        lets credit cover it. If it doesn't, the shortfall is still to be paid.
+
+    Month by month
+    """
+  expect render(recalculate(case)).contains(expected)
+}
