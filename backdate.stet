@@ -68,6 +68,7 @@ pub type Warning = warnings.Warning
 pub type ChildLeftOut = warnings.ChildLeftOut
 pub type EndsBeforeChange = warnings.EndsBeforeChange
 pub type OldOrderReplaced = warnings.OldOrderReplaced
+pub type BelowMinimum = warnings.BelowMinimum
 
 // The schedule
 pub type Schedule = recalculation.Schedule

@@ -164,7 +164,7 @@ fn is_about_dee(warning: Warning) -> Bool {
   match warning {
     :child_left_out(facts) => facts.child == "Dee"
     :ends_before_change(facts) => facts.child == "Dee"
-    :old_order_replaced(_) => false
+    :old_order_replaced(_) | :below_minimum(_) => false
   }
 }
 

@@ -7,7 +7,7 @@ import ./money { Amount, Money }
 import ./orders { MissingAmount, Order }
 import ./recalculation { recalculate }
 import ./sketches { Sketch }
-import ./warnings { ChildLeftOut, EndsBeforeChange, OldOrderReplaced, Warning }
+import ./warnings { BelowMinimum, ChildLeftOut, EndsBeforeChange, OldOrderReplaced, Warning }
 
 // A new order governs a day once it has begun, unless the day is too long before the filing.
 fn model_is_changed(case: Case, today: Date) -> Bool {
@@ -318,9 +318,33 @@ fn model_replaced_orders(case: Case) -> List<Warning> {
   })
 }
 
+// Works out the credit that each month used from the model's own balances.
+fn model_short_months(case: Case) -> List<Warning> {
+  months = model_months(case)
+  minimum = case.rules.recovery.protected_minimum.units
+  var short = List<YearMonth>(), total = 0
+  var credit = case.opening_balance?.credit.units else 0
+  for at, figures in model_account(case, months, model_account(case, months, none)) {
+    used = credit + figures.splits.sum(((_, parts)) => parts[3]) - figures.closing[2]
+    credit = figures.closing[2]
+    if not model_is_changed(case, months[at].last_day()) { continue }
+    if used > 0 and figures.support - used < minimum {
+      short.push(months[at])
+      total += min(minimum, figures.support) - (figures.support - used)
+    }
+  }
+
+  first = short.first() else return []
+  last = short[short.size - 1]
+  [:below_minimum(BelowMinimum { first, last, shortfall: Money.units(total) })]
+}
+
 test "a result has exactly the model's warnings, in order" (sketch: Sketch, is_reversed: Bool) {
   var case = sketch.to_case()
   if is_reversed { case.children.reverse() }
   expect recalculate(case).warnings
-    == model_children_left_out(case) + model_early_ends(case) + model_replaced_orders(case)
+    == model_children_left_out(case)
+      + model_early_ends(case)
+      + model_replaced_orders(case)
+      + model_short_months(case)
 }

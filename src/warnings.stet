@@ -2,8 +2,9 @@
 must only panic explicitly
 
 import json { Json }
-import time { Date }
+import time { Date, YearMonth }
 import ./cases { Case }
+import ./money { Money }
 
 // The new order of this date sets the support on a day when the child is supported, but doesn't
 // cover the child.
@@ -15,10 +16,15 @@ pub data EndsBeforeChange { child: Text, support_ends: Date }
 // The old order of this date is later than the earliest new order, and no new order has its date.
 pub data OldOrderReplaced { from: Date }
 
+// Credit took the support below the protected minimum in these months, and perhaps between them.
+// `shortfall` is the total. It's none only if Money can't hold it, since a warning never refuses.
+pub data BelowMinimum { first: YearMonth, last: YearMonth, shortfall: Money? }
+
 pub type Warning =
   | child_left_out(ChildLeftOut)
   | ends_before_change(EndsBeforeChange)
   | old_order_replaced(OldOrderReplaced)
+  | below_minimum(BelowMinimum)
 
 pub Warning is Json { tag = :member("kind") }
 

@@ -59,6 +59,15 @@ fn warning_lines(warning: Warning) -> List<Text> {
       "The old order of {facts.from} is later than the first new order, but the new orders replace it.",
       "If the ruling left it standing, list it in `new_orders` too.",
     ]
+    :below_minimum(facts) => {
+      total = facts.shortfall.map(amount => figure(amount)) else "too large to show"
+      [
+        "Credit was used in place of payment, and left support short of the protected minimum.",
+        "The first such month is {facts.first}, and the last is {facts.last}. The total shortfall is {total}.",
+        "The balance counts that as paid. Check that every payment is listed, and whether the ruling",
+        "lets credit cover it. If it doesn't, the shortfall is still to be paid.",
+      ]
+    }
   }
 }
 
