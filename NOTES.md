@@ -58,7 +58,7 @@ in full. A needless warning seemed safer than a missing one.
 - Payments and expenses are applied by date. On the same day, payments come first, as they're listed.
 - Credit is used at the end of a month, for the support that the month's payments didn't cover.
 - The protected minimum covers only the months after the statement. In a past month, credit covers
-  any support that wasn't paid, however little was paid.
+  any support that wasn't paid, however little was paid, and at most there's a warning.
 - A deduction is the credit divided by `months`, rounded up to a cent. If that would leave credit when
   support ends, it's raised to the smallest amount that recovers as much as the minimum allows. A month
   deducts less if the credit runs out or the minimum holds it back, and nothing if its support is at or
@@ -66,6 +66,8 @@ in full. A needless warning seemed safer than a missing one.
 - Credit that future months can't absorb is reported as left over. A refund is for the court to say.
 - Catch-up installments go on after support ends, and interest runs until the arrears are paid.
 - Warnings sort names by their Unicode code points, so `Zoe` comes before `ana`.
+- The total of `below_minimum` may be above 10^15. If it's above 2^63 - 1 cents, which no `Money` can
+  hold, the warning has no `shortfall`, and the report says that it's too large to show.
 - A schedule stops at December 9999, where the calendar ends.
 - A case is refused if it has no children or no new order, repeats an id or a child's name, has two
   old or two new orders from one date, names an unknown child, or ends support before it starts. So

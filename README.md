@@ -149,6 +149,12 @@ and enter the ruling as a new order. **A case doesn't say who set an end date, s
 own date. It isn't given if a new order has the same date. From the effective date on, the new orders
 replace every old one, so list one that the ruling left standing in `new_orders` too.
 
+**`below_minimum`** is given once, if credit was used in any of the new account's months from the
+effective date's month to `through`, and support less that credit is below the protected minimum. It has
+the `first` and `last` such month, and the total `shortfall`. A month's is measured from the minimum, or
+from its support if that's less. The balance counts it as paid, so check that every payment is listed,
+and whether the ruling lets credit cover it.
+
 ## What's proved
 
 The main claims are on `recalculate`, in src/recalculation.stet. It never panics or loops forever, so

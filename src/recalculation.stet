@@ -293,7 +293,7 @@ pub fn recalculate(case: Case) -> Recalculation {
     months,
     schedule,
     checks: check_balances(case.certified_balances, months),
-    warnings: warnings_for(case),
+    warnings: warnings_for(case, months),
   }
 }
 

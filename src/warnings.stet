@@ -4,7 +4,9 @@ must only panic explicitly
 import json { Json }
 import time { Date, YearMonth }
 import ./cases { Case }
-import ./money { Money }
+import ./comparison { Row }
+import ./ledger { Statement }
+import ./money { Amount, Money }
 
 // The new order of this date sets the support on a day when the child is supported, but doesn't
 // cover the child.
@@ -66,9 +68,39 @@ fn replaced_orders(case: Case) -> List<OldOrderReplaced> {
     .sorted_by(each => each.from)
 }
 
+// The credit that a month used beyond the part of its support that's above the minimum.
+fn shortfall_in(statement: Statement, minimum: Amount) -> Amount {
+  room = max(statement.support - minimum, 0)
+  max(statement.credit_used - room, 0)
+}
+
+fn short_months(case: Case, rows: [Row]) -> BelowMinimum? {
+  minimum = case.rules.recovery.protected_minimum
+  effective_month = case.effective_date().year_month()
+  var found: BelowMinimum? = none
+  for row in rows {
+    shortfall = shortfall_in(row.revised, minimum)
+    if row.month < effective_month or shortfall == 0 { continue }
+
+    found = if found is some(earlier) {
+      BelowMinimum {
+        first: earlier.first,
+        last: row.month,
+        shortfall: earlier.shortfall?.checked_add(shortfall),
+      }
+    } else {
+      BelowMinimum { first: row.month, last: row.month, shortfall }
+    }
+  }
+
+  found
+}
+
 // The warnings come by kind, then by date, and then by the child's name.
-pub fn warnings_for(case: Case) -> List<Warning> {
-  children_left_out(case).map(each => Warning.child_left_out(each))
+pub fn warnings_for(case: Case, rows: [Row]) -> List<Warning> {
+  var found = children_left_out(case).map(each => Warning.child_left_out(each))
     + early_ends(case).map(each => Warning.ends_before_change(each))
     + replaced_orders(case).map(each => Warning.old_order_replaced(each))
+  if short_months(case, rows) is some(short) { found.push(:below_minimum(short)) }
+  found
 }

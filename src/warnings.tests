@@ -1,9 +1,10 @@
 // Tests each warning, from a whole case to its result.
+import ./cases { CertifiedBalance }
 import ./ledger { Balance }
 import ./money { Amount }
 import ./orders { Child, Order }
 import ./recalculation { recalculate }
-import ./samples { date, ended_by_ruling, flat_order, overpaid, owing, with_ben }
+import ./samples { date, ended_by_ruling, entry, flat_order, month, overpaid, owing, with_ben }
 
 // The new account's last balance, and the warnings.
 fn outcome(case: Case) -> (Balance, List<Warning>) {
@@ -22,6 +23,10 @@ fn ends_early(child: Str, support_ends: Str) -> Warning {
 }
 
 fn replaced(from: Str) -> Warning { :old_order_replaced(OldOrderReplaced { from: date(from) }) }
+
+fn below(first: Str, last: Str, shortfall: Money?) -> Warning {
+  :below_minimum(BelowMinimum { first: month(first), last: month(last), shortfall })
+}
 
 fn for_ana(from: Str) -> Order { Order { ..flat_order(from, 200), covers: ["Ana"] } }
 
@@ -140,4 +145,64 @@ test "replaced orders come by date, from before the effective date to after the 
   case.filed = date("2026-05-01")
   case.old_orders.extend([flat_order("2031-01-01", 900), flat_order("2026-03-02", 700)])
   expect recalculate(case).warnings == [replaced("2026-03-02"), replaced("2031-01-01")]
+}
+
+// The statement runs on to August, with these payments in July and in August.
+fn later_statement(july: Amount, august: Amount) -> Case {
+  var case = overpaid()
+  case.through = month("2026-08")
+  if july > 0 { case.payments.push(entry("p7", "2026-07-05", july)) }
+  if august > 0 { case.payments.push(entry("p8", "2026-08-05", august)) }
+  case
+}
+
+test "a month that credit took below the minimum is short by the difference" {
+  expect outcome(later_statement(0, 0)) == (Balance {}, [below("2026-07", "2026-08", 300)])
+  expect outcome(later_statement(100, 150)) == (in_credit(250), [below("2026-07", "2026-07", 50)])
+  expect outcome(later_statement(150, 150)) == (in_credit(300), [])
+}
+
+test "a month is never short by more than its support" {
+  var case = later_statement(0, 0)
+  case.rules.recovery.protected_minimum = 500
+  expect outcome(case) == (Balance {}, [below("2026-07", "2026-08", 800)])
+}
+
+test "support that's left as arrears isn't short, since it's still owed" {
+  var case = later_statement(0, 0)
+  case.through = month("2026-09")
+  expect outcome(case) == (owing(400, 0), [below("2026-07", "2026-08", 300)])
+}
+
+test "short months count from the whole of the effective date's month" {
+  var case = overpaid()
+  case.payments = []
+  case.opening_balance = CertifiedBalance { month: month("2025-12"), credit: 1800 }
+  case.filed = date("2026-03-31")
+  expect recalculate(case).warnings == [below("2026-03", "2026-03", 150)]
+}
+
+// Every other month is paid twice over, and the next is left to the credit.
+fn short_by_the_most(count: Size) -> Case {
+  most: Amount = 1_000_000_000_000_000
+  var case = overpaid()
+  case.children[0].support_ends = date("2099-12-31")
+  case.old_orders = [flat_order("2026-03-01", most)]
+  case.new_orders = [flat_order("2026-03-01", most)]
+  case.rules.recovery.protected_minimum = most
+  case.payments = []
+  case.through = month("2026-02")
+  for at in 0..count {
+    paid_in = case.through.plus_months(1) else panic("that's a month")
+    for id in ["a", "b"] { case.payments.push(entry("{id}{at}", "{paid_in}-01", most)) }
+    case.through = paid_in.plus_months(1) else panic("that's a month")
+  }
+
+  case
+}
+
+test "no total shortfall gets a case refused" {
+  expect recalculate(short_by_the_most(92)).warnings
+    == [below("2026-04", "2041-06", 92_000_000_000_000_000)]
+  expect recalculate(short_by_the_most(94)).warnings == [below("2026-04", "2041-10", none)]
 }
