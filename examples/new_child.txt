@@ -6,7 +6,7 @@ At the end of 2026-08
   New order: 802.00 owed (800.00 arrears, 2.00 interest)
 
 Warnings
-  Support for Ana ends on 2026-03-31, so both accounts stop charging it before the change takes effect.
+  Support for Ana ends on 2026-03-31 in both accounts, which is before the change takes effect.
     If the ruling set that date, it gets past the limit on backdating. Put the original end date
     in `support_ends`, and enter the ruling as a new order with nothing for this child.
     If support was always to end then, there's nothing to change.

@@ -50,7 +50,7 @@ fn warning_lines(warning: Warning) -> List<Text> {
       "If it did, a `per_child` order can say so by naming the child with 0.",
     ]
     :ends_before_change(facts) => [
-      "Support for {facts.child} ends on {facts.support_ends}, so both accounts stop charging it before the change takes effect.",
+      "Support for {facts.child} ends on {facts.support_ends} in both accounts, which is before the change takes effect.",
       "If the ruling set that date, it gets past the limit on backdating. Put the original end date",
       "in `support_ends`, and enter the ruling as a new order with nothing for this child.",
       "If support was always to end then, there's nothing to change.",

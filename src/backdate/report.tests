@@ -192,7 +192,7 @@ test "the report warns of an end date that gets past the limit on backdating" {
       New order: a credit of 3,000.00
 
     Warnings
-      Support for Ana ends on 2026-01-31, so both accounts stop charging it before the change takes effect.
+      Support for Ana ends on 2026-01-31 in both accounts, which is before the change takes effect.
         If the ruling set that date, it gets past the limit on backdating. Put the original end date
         in `support_ends`, and enter the ruling as a new order with nothing for this child.
         If support was always to end then, there's nothing to change.
