@@ -25,6 +25,7 @@ import court/backdate { Case, recalculate }
 
 pub fn print_differences(case_json: Str) {
   result = recalculate(json.decode_strict<Case>(case_json))
+  for warning in result.warnings { Console.print("check: {json.encode(warning)}") }
   for row in result.months { Console.print("{row.month} {row.difference()}") }
   if result.schedule is :recovery(plan) {
     for each in plan.deductions { Console.print("pay {each.to_pay} in {each.month}") }
@@ -34,7 +35,7 @@ pub fn print_differences(case_json: Str) {
 
 ## A case
 
-See examples/ for six whole cases. A field marked `?` may be left out.
+See examples/ for seven whole cases. A field marked `?` may be left out.
 
 | Field | Holds |
 |-|-|
@@ -126,9 +127,9 @@ Some cases are consistent, but may not say what the ruling does. Only a person w
 tell, so the figures stay as they are, the command exits with 0, and the result lists `warnings`. The
 report prints them under `Warnings`, straight after the two closing balances, each with what to check
 or enter instead. They come in the order below, then by date, then by the child's name. In JSON, each
-is its `kind` and its facts:
+is its `kind` and its facts, as in this one from examples/warnings.json:
 
-    {"kind": "child_left_out", "from": "2026-03-01", "child": "Ben"}
+    {"kind": "child_left_out", "from": "2026-02-01", "child": "Ben"}
 
 **`child_left_out`** has a new order's own date, `from`, and a `child` whom it doesn't cover. It's given
 if that child is supported on any day when that order is in force in the new account, even after

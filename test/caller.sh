@@ -9,13 +9,14 @@ cd "$work"
 
 stet new . tool empty
 stet add "$library" court/backdate
-cp "$library/examples/decrease.json" src/
+cp "$library/examples/decrease.json" "$library/examples/warnings.json" src/
 
 cat > src/main.stet <<'END'
 import json
 import court/backdate { Case, CatchUpRules, CertifiedBalance, Entry, OrderId, Problem, recalculate }
 
 const decrease: Str = embed "decrease.json"
+const warnings: Str = embed "warnings.json"
 
 fn print_schedule(case: Case) {
   result = recalculate(case) catch Problem(problem) {
@@ -77,6 +78,18 @@ fn main() {
     marked = statement.applications.count(each => each.receipt.approved_with_change)
     Console.print("{marked} of {statement.applications.size} marked")
   }
+
+  // A caller can read each warning's kind and facts.
+  for warning in recalculate(json.decode_strict<Case>(warnings)).warnings {
+    match warning {
+      :child_left_out(facts) => Console.print("{facts.from} leaves out {facts.child}")
+      :ends_before_change(facts) => Console.print("{facts.child} ends on {facts.support_ends}")
+      :old_order_replaced(facts) => Console.print("{facts.from} is replaced")
+      :below_minimum(facts) => if facts.shortfall is some(total) {
+        Console.print("{total} short from {facts.first} to {facts.last}")
+      }
+    }
+  }
 }
 END
 
@@ -95,4 +108,8 @@ may would count twice
 2026-10 is out by 16.30
 0 of 1 marked
 1 of 2 marked
+2026-02-01 leaves out Ben
+Ana ends on 2026-01-31
+2026-06-01 is replaced
+150.00 short from 2026-07 to 2026-07
 END

@@ -80,3 +80,30 @@ grep -qF "Old order: a credit of 60,000.00" out
 grep -qF "New order: a credit of 121,200.00" out
 [ "$(grep -cF 'expense (new order)' out)" = 60000 ]
 [ "$(grep -c ' was ' out)" = 12 ]
+
+# After the statement, 50,000 old orders are replaced, and 50,000 new ones each leave out Ben.
+later_orders() {
+  awk -v day="$1" 'BEGIN {
+    for (i = 49999; i >= 0; i--)
+      printf ", {\"from\": \"%04d-%02d-%s\", \"monthly\": {\"per_child\": {\"Ana\": 400}}}\n",
+        3 + i / 12, 1 + i % 12, day
+    print "],"
+  }'
+}
+later_orders 10 > old.json
+later_orders 20 > new.json
+make_case 400 2 0002-12 6 | sed \
+  -e 's/"support_ends": "9999-12-31"/&}, {"name": "Ben", &/' \
+  -e '2,3s/],$//' -e '2r old.json' -e '3r new.json' | "$PROGRAM" > out
+[ "$(grep -c 'the new orders replace it' out)" = 50000 ]
+[ "$(grep -c 'leaves out Ben' out)" = 50000 ]
+
+# The credit from the year 2 covers a cent a month to the end of the calendar.
+make_case 0.01 2 9999-12 6 | "$PROGRAM" > out
+grep -qF "is 0003-01, and the last is 9999-12. The total shortfall is 1,199.64." out
+
+# Support and the minimum are both 10^14, and each February and April is paid ahead, in January.
+make_case 400 9999 9999-12 0 | sed -E \
+  -e 's/"date": "([0-9]{4})-0[24]-15"/"date": "\1-01-15"/' \
+  -e 's/: (400|100)\}/: 100000000000000}/' -e 's/: 200\}/: 50000000000000}/' | "$PROGRAM" > out
+grep -qF "is 0002-02, and the last is 9999-04. The total shortfall is too large to show." out

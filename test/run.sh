@@ -23,7 +23,8 @@ expect_text() {
   grep -qF -- "$2" "$1" || { echo "expected '$2' in $1, but got: $(cat "$1")"; exit 1; }
 }
 
-for name in decrease increase new_child opening_balance certified_balances approved_with_change; do
+for name in decrease increase new_child opening_balance certified_balances approved_with_change \
+  warnings; do
   expect_exit 0 "$PROGRAM" "$examples/$name.json"
   diff "$examples/$name.txt" out
 done

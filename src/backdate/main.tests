@@ -11,6 +11,8 @@ const certified_balances: Str = embed "../../examples/certified_balances.json"
 const certified_balances_report: Str = embed "../../examples/certified_balances.txt"
 const approved_with_change: Str = embed "../../examples/approved_with_change.json"
 const approved_with_change_report: Str = embed "../../examples/approved_with_change.txt"
+const warnings: Str = embed "../../examples/warnings.json"
+const warnings_report: Str = embed "../../examples/warnings.txt"
 
 fn with_tool(scene: fn()) {
   scenarios.run(main, autostart: false, files: [("case.json", decrease)], scene)
@@ -266,5 +268,20 @@ test "the JSON has a marked expense in the new account alone, and says that it's
     expect march.at("revised").at("applications").item(1).at("receipt").json()
       == `{"id":"fees","source":"direct_expense","date":"2026-03-20","amount":300.00,`
         + `"approved_with_change":true}`
+  })
+}
+
+test "a case with every warning exits with 0, and gives them in order" with scenarios {
+  with_tool(() => {
+    expect run_command("", input: warnings) == CommandResult { stdout: warnings_report }
+
+    answer = run_command("--json", input: warnings)
+    expect answer.exit_code == 0
+    expect json.parse(answer.stdout).at("warnings").json()
+      == `[{"kind":"child_left_out","from":"2026-02-01","child":"Ben"},`
+        + `{"kind":"ends_before_change","child":"Ana","support_ends":"2026-01-31"},`
+        + `{"kind":"old_order_replaced","from":"2026-06-01"},`
+        + `{"kind":"below_minimum","first":"2026-07","last":"2026-07","shortfall":150.00}]`
+    expect run_command("case.json --json").stdout.contains(`"warnings":[]`)
   })
 }

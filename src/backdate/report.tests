@@ -233,3 +233,10 @@ test "the report warns of months that credit took below the minimum" {
     """
   expect render(recalculate(case)).contains(expected)
 }
+
+test "a result that was saved without warnings is still read" {
+  result = recalculate(overpaid())
+  saved = json.encode(result).replace(`,"warnings":[]`, "")
+  expect not saved.contains("warnings")
+  expect json.decode_strict<Recalculation>(saved) == result
+}
