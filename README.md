@@ -226,6 +226,10 @@ Whenever it returns a result, with an opening balance or without, all of this ho
 - An installment that's worked out clears the debt in time, and no smaller one would. (A statement
   through December 9999 leaves no month to pay in.)
 
+**Warnings**
+- The result has each warning that's described above, with the right facts, and no other. All that's
+  said here of the figures holds with warnings or without.
+
 ## Where the proofs stop
 
 - They start at a `Case` and end at a `Recalculation`, so they don't cover JSON or the printed report.
@@ -236,7 +240,8 @@ Whenever it returns a result, with an opening balance or without, all of this ho
   mistyped year is applied in that year. An opening balance is taken to be right.
 - Both accounts use the same children's dates, and the limit on backdating applies only to orders.
   **If the ruling ends a child's support early, give that as a new order, and keep the old
-  `support_ends`.** Moving that date changes both accounts, even before the effective date.
+  `support_ends`.** Moving that date changes both accounts, even before the effective date, and
+  `ends_before_change` warns of only some such dates.
 - They show that the code follows the rules above, and not that those rules are the law anywhere.
 
 ## What's checked at run time
@@ -258,10 +263,13 @@ Whenever it returns a result, with an opening balance or without, all of this ho
 - That less support never leaves the paying parent owing more, nor more support less, unless a marked
   expense makes up for it.
 - That marked expenses lower the new balance by just their amount and the interest that they save.
+- The order of the warnings, and that none is repeated.
+- That recovering a credit needs no `by_count` amount after the month in which the even share would end.
 - Each row's `difference()`, each check's `agrees()` and `gap()`, the JSON, the printed report and the
   exit codes.
 - Size: a history of 9,999 years and 240,000 payments, which takes about a second, and the same with
-  a certified balance for every month. Also 120,000 expenses on one day, half of them marked.
+  a certified balance for every month. Also 120,000 expenses on one day, half of them marked, and
+  100,000 warnings.
 
 As a check on the claims themselves, generated cases are compared with an independent day-by-day
 model. They have up to three children and 24 months, or 36 from an opening balance, and every kind of

@@ -82,7 +82,7 @@ pub proof fn ignores_child(order: Order, front: [Child], child: Child, back: [Ch
   claim order.cents_for(front + [child] + back, day) == order.cents_for(front + back, day)
 }
 
-spec fn Child.is_eligible(self, day: Date) -> Bool {
+pub spec fn Child.is_eligible(self, day: Date) -> Bool {
   (@support_starts else day) <= day <= @support_ends
 }
 
@@ -109,6 +109,8 @@ fn Child.is_covered_by(self, order: Order) -> Bool { order.covers?.has(@name) el
 
 // A child who's named with an amount of 0 is covered.
 pub fn Order.omits(self, child: Child) -> Bool {
+  claim result == @leaves_out(child)
+
   if @monthly is :per_child(amounts) { return not amounts.has(child.name) }
   not child.is_covered_by(self)
 }

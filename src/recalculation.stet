@@ -14,7 +14,7 @@ import ./ledger { Balance }
 import ./money { Amount }
 import ./orders { support_for }
 import ./recovery
-import ./warnings { Warning, warnings_for }
+import ./warnings { is_called_for, Warning, warnings_for }
 
 // What happens after the statement's last month.
 pub type Schedule = settled | catch_up(catch_up.Schedule) | recovery(recovery.Schedule)
@@ -282,6 +282,13 @@ pub fn recalculate(case: Case) -> Recalculation {
   claim if succeeds { lists_each(result.checks, case.certified_balances) }
   claim if succeeds {
     every check in result.checks { is_old_balance(check.calculated, result.months, check.month) }
+  }
+
+  // The result has each warning that the case calls for, and no other.
+  claim if succeeds {
+    every warning: Warning {
+      result.warnings.has(warning) == is_called_for(warning, case, result.months)
+    }
   }
 
   months = comparison.compare(case)
