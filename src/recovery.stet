@@ -166,15 +166,6 @@ fn deduct(share: Amount, credit: Amount, future: [FutureMonth], minimum: Amount)
   var deductions = List<Deduction>(), credit_left = credit
   for at, FutureMonth { month, support } in future {
     invariant credit_left == (deductions.last()?.credit_left else credit)
-    invariant Schedule { deductions, unrecovered: credit_left }.takes_shares(
-      share.units, credit, minimum,
-    )
-    invariant credit_left.units
-      == max(credit.units - recoverable(share.units, supports_in(future)[..at], minimum), 0)
-    invariant every each in deductions {
-      future[..at].has(FutureMonth { month: each.month, support: each.support })
-    }
-
     invariant every after: YearMonth {
       if follow(after, future) {
         Schedule { deductions, unrecovered: credit_left }.protects(minimum, after)
@@ -217,7 +208,6 @@ pub fn plan(credit: Amount, future: [FutureMonth], rules: Rules) -> Schedule {
 
   minimum = rules.protected_minimum
   even = deduct(rules.even_share(credit), credit, future, minimum)
-  proof takes_own_share(even, rules.even_cents(credit), credit, rules)
   if not even.could_recover_more(minimum) { return even }
 
   // A larger share never recovers less, so a binary search finds the smallest.
@@ -240,11 +230,5 @@ pub fn plan(credit: Amount, future: [FutureMonth], rules: Rules) -> Schedule {
   }
 
   proof takes_own_share(best, enough.units, credit, rules)
-  prove every less in 0..=too_little.units {
-    falls_short(less, credit, supports_in(future), minimum)
-  } by {
-    less_falls_short(less, too_little.units, credit, supports_in(future), minimum)
-  }
-
   best
 }

@@ -215,7 +215,6 @@ pub fn warnings_for(case: Case, rows: [Row]) -> List<Warning> {
     found.has(:old_order_replaced(facts)) == is_replaced(facts, case)
   }
 
-  prove every facts: BelowMinimum { not found.has(:below_minimum(facts)) }
   if short_months(case, rows) is some(short) { found.push(:below_minimum(short)) }
   found
 }

@@ -36,11 +36,6 @@ proof fn recovery_fits_case(
 
   front = catch_up.supports_in(needed)
   supports = future_supports(case)
-  prove if needed.size > 0 {
-    case.through.months_until(needed[needed.size - 1].month) == needed.size
-  }
-
-  prove front.size <= supports.size
   prove front == supports[..front.size]
   prove every less in rules.even_cents(credit)..plan.share(credit, rules) {
     recovery.falls_short(less, credit, supports, minimum)

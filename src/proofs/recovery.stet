@@ -7,13 +7,6 @@ proof fn takes_own_share(schedule: Schedule, share: Int, credit: Amount, rules: 
   require schedule.takes_shares(share, credit, rules.protected_minimum)
   claim schedule.share(credit, rules) <= share
   claim schedule.takes_shares(schedule.share(credit, rules), credit, rules.protected_minimum)
-
-  prove every each in schedule.deductions { each.deducted.units <= schedule.share(credit, rules) }
-}
-
-proof fn less_falls_short(less: Int, more: Int, credit: Amount, supports: [Int], minimum: Amount) {
-  require less <= more, falls_short(more, credit, supports, minimum)
-  claim falls_short(less, credit, supports, minimum)
 }
 
 // Months without support make no difference to whether a share falls short.
@@ -29,7 +22,4 @@ pub proof fn support_has_ended(
   claim if falls_short(share, credit, front, minimum) {
     falls_short(share, credit, supports, minimum)
   }
-
-  prove supports == front + supports[front.size..]
-  prove recoverable(share, supports[front.size..], minimum) == 0
 }

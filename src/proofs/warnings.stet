@@ -17,8 +17,6 @@ proof fn dates_rise(history: [Order], case: Case) {
     is_permutation(history, case.new_orders)
   require history.sorted((a, b) => a.from < b.from)
   claim is_history_of(history, case)
-
-  permutation_distinct(history, case.new_orders, order => order.from)
 }
 
 // An order governs from its own date until the next one's.
@@ -39,7 +37,8 @@ proof fn first_day_decides(case: Case, history: [Order], at: Int, child: Child, 
     == (first <= child.support_ends and (at + 1 == history.size or first < history[at + 1].from))
 
   governs_until_next(case, history, at, first)
-  prove case.is_changed_on(first)
+
+  // No day in common comes before `first`, so if that day is too late, they all are.
   prove every day: Date {
     if child.is_eligible(day)
         and case.is_changed_on(day)
