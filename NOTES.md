@@ -1,11 +1,5 @@
 # Notes
 
-## Open question
-**Under `whole_month`, should `child_left_out` count a day whose month is charged under an earlier
-order?** For now it does: an order counts on each day when it's in force, whatever the proration. So an
-order of March 10 gets the warning for a child whose support ends on March 20, though March is charged
-in full. A needless warning seemed safer than a missing one.
-
 ## Rules that must always hold
 1. No month before the permitted effective date changes.
 2. Every payment is applied exactly once, and in full.

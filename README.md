@@ -133,8 +133,10 @@ is its `kind` and its facts, as in this one from examples/warnings.json:
 
 **`child_left_out`** has a new order's own date, `from`, and a `child` whom it doesn't cover. It's given
 if that child is supported on any day when that order is in force in the new account, even after
-`through`. A new order replaces the whole of the old one, so `{"Ana": 200}` stops Ben's support too.
-For a ruling about Ana alone, give Ben's amount again. A child who's named with 0 is covered.
+`through`. Each such day counts, whatever the proration. So under `whole_month`, an order of March 10
+gets the warning for a child whose support ends on March 20, though March is charged under the earlier
+order. A new order replaces the whole of the old one, so `{"Ana": 200}` stops Ben's support too. For a
+ruling about Ana alone, give Ben's amount again. A child who's named with 0 is covered.
 
 **`ends_before_change`** has a `child` and their `support_ends`. It's given if the next day is on or
 after the earliest new order's own date, and before the effective date. An end date changes both
