@@ -1,5 +1,5 @@
 import ./orders { Child, Order }
-import ./samples { changed_to, date, flat_order, month, overpaid }
+import ./samples { certified, changed_to, date, entry, flat_order, month, overpaid, owing }
 
 fn future_payments(case: Case) -> List<Amount> {
   match recalculate(case).schedule {
@@ -7,6 +7,18 @@ fn future_payments(case: Case) -> List<Amount> {
     :catch_up(plan) => plan.installments.map(each => each.to_pay)
     :recovery(plan) => plan.deductions.map(each => each.to_pay)
   }
+}
+
+// The new account's balance at the end of the statement.
+fn final_balance(case: Case) -> Balance {
+  rows = recalculate(case).months
+  rows[rows.size - 1].revised.closing
+}
+
+// Each deduction's month and amount.
+fn deductions(case: Case) -> List<Text> {
+  :recovery(plan) = recalculate(case).schedule else panic("there's a credit")
+  plan.deductions.map(each => "{each.month} {each.deducted}")
 }
 
 test "an account that's paid up needs no schedule" {
@@ -61,6 +73,60 @@ test "a missing amount is refused only in a month that the even share reaches" {
     == "by_count [] has no amount for a child count of 1, which is needed on 2026-11-01"
 }
 
+test "a missing amount is refused in any of the months to catch up, even if the debt is paid" {
+  var case = overpaid()
+  case.new_orders = [
+    flat_order("2026-03-01", 700),
+    Order { from: date("2026-10-01"), monthly: :by_count([]) },
+  ]
+  case.rules.catch_up.installment = 1000
+  case.rules.catch_up.months = 3
+  expect final_balance(case) == owing(400, 6)
+  expect recalculate(case).schedule is :catch_up(plan)
+    and plan.installments.map(each => "{each.month} {each.to_pay}") == ["2026-07 1106.00"]
+    and plan.remaining == Balance {}
+
+  case.rules.catch_up.months = 4
+  expect refusal(case)
+    == "by_count [] has no amount for a child count of 1, which is needed on 2026-10-01"
+}
+
+test "a later statement starts the term again, unless its months are lowered" {
+  var case = overpaid()
+  case.rules.recovery.months = 4
+  expect deductions(case)
+    == ["2026-07 200.00", "2026-08 200.00", "2026-09 200.00", "2026-10 200.00"]
+
+  case.payments.push(entry("p7", "2026-07-05", 200))
+  case.through = month("2026-07")
+  expect final_balance(case) == Balance { credit: 600 }
+  expect deductions(case)
+    == ["2026-08 150.00", "2026-09 150.00", "2026-10 150.00", "2026-11 150.00"]
+
+  case.rules.recovery.months = 3
+  expect deductions(case) == ["2026-08 200.00", "2026-09 200.00", "2026-10 200.00"]
+}
+
+test "a payment that's made ahead of its month is credit, like any overpayment" {
+  var case = overpaid()
+  case.rules.recovery.months = 12
+  case.payments.push(entry("july", "2026-06-30", 400))
+  expect final_balance(case) == Balance { credit: 1200 }
+  expect deductions(case) == month("2026-07").through(month("2027-06")).map(each => "{each} 100.00")
+  expect future_payments(case) == [300; 12]
+}
+
+test "whole months go by the 1st, even in the month of the effective date" {
+  var case = overpaid()
+  case.rules.proration = :whole_month
+  case.filed = date("2026-03-02")
+  result = recalculate(case)
+  expect result.effective_date == date("2026-03-02")
+  expect result.months.map(row => row.revised.support) == [600, 600, 600, 400, 400, 400]
+  expect final_balance(case) == Balance { credit: 600 }
+  expect deductions(case) == ["2026-07 250.00", "2026-08 250.00", "2026-09 100.00"]
+}
+
 test "arrears are still collected after support has ended" {
   var case = changed_to(700)
   case.rules.yearly_interest_percent = 0
@@ -100,6 +166,51 @@ test "when a child joins, a refusal points to the old order that lacks an amount
   case.new_orders[0].monthly = :by_count([500, 800])
   expect refusal(case)
     == "by_count [450.00] has no amount for a child count of 2, which is needed on 2026-03-01"
+}
+
+test "a case with several faults is refused for them in a fixed order" {
+  var case = overpaid()
+  case.rules.no_extra_interest_through = month("2026-07")
+  case.children.push(case.children[0])
+  case.new_orders.push(case.new_orders[0])
+  case.payments.push(entry("p1", "2026-06-20", 1))
+  case.children.push(Child {
+    name: "Ben",
+    support_starts: date("2026-02-01"),
+    support_ends: date("2044-01-31"),
+  })
+
+  case.payments[2].approved_with_change = true
+  case.opening_balance = certified("2026-01", Balance {})
+  case.certified_balances = [certified("2026-07", Balance {})]
+  expect refusal(case) == "no_extra_interest_through is after the statement's last month"
+
+  case.rules.no_extra_interest_through = none
+  expect refusal(case) == "two children are named Ana"
+
+  _ = case.children.remove(1)
+  expect refusal(case) == "two old orders, or two new orders, start on 2026-03-01"
+
+  case.new_orders = overpaid().new_orders
+  expect refusal(case) == "two payments or expenses have the id p1"
+
+  _ = case.payments.pop()
+  expect refusal(case)
+    == "support for Ben starts after the old order of 2026-01-01, "
+      + "so give `covers` to say whom that order is for"
+
+  _ = case.children.pop()
+  expect refusal(case) == `"p3" is a payment, so it can't be approved_with_change`
+
+  case.payments[2].approved_with_change = false
+  expect refusal(case)
+    == `"p1" is dated in or before the opening balance's month, so it would count twice`
+
+  case.opening_balance = none
+  expect refusal(case) == "the certified balance for 2026-07 is after the statement's last month"
+
+  case.certified_balances = []
+  expect refusal(case) is none
 }
 
 fn refusal(case: Case) -> Text? {

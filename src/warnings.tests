@@ -100,6 +100,15 @@ test "children who are left out come by the order's date, and then by name" {
   ]
 }
 
+test "names sort by code point, so capitals come first" {
+  var case = overpaid()
+  case.children =
+    ["ana", "Zoe", "Ana"].map(name => Child { name, support_ends: date("2033-06-30") })
+  case.new_orders[0].covers = ["Ana"]
+  expect outcome(case)
+    == (in_credit(800), [left_out("2026-03-01", "Zoe"), left_out("2026-03-01", "ana")])
+}
+
 test "a ruling that ends support by an order stops at the limit on backdating" {
   expect outcome(ended_by_ruling("2033-06-30")) == (in_credit(1200), [])
   expect outcome(ended_by_ruling("9999-12-31")) == (in_credit(1200), [])
