@@ -12,6 +12,7 @@ import ./src/comparison
 import ./src/ledger
 import ./src/money
 import ./src/orders
+import ./src/problems
 import ./src/recalculation
 import ./src/recovery
 import ./src/warnings
@@ -78,8 +79,8 @@ pub type RecoverySchedule = recovery.Schedule
 pub type Deduction = recovery.Deduction
 
 // Why a case is refused
-pub type Problem = cases.Problem
-pub type OrderId = cases.OrderId
-pub type OrderList = cases.OrderList
+pub type Problem = problems.Problem
+pub type OrderId = problems.OrderId
+pub type OrderList = problems.OrderList
 pub type MissingAmount = orders.MissingAmount
 pub type TooLarge = money.TooLarge

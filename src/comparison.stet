@@ -9,6 +9,7 @@ import ./cases { Case, Rules }
 import ./ledger { Balance, Receipt, run_month, Statement }
 import ./money { Amount, Money }
 import ./orders { support_for }
+import ./problems { Problem }
 
 pub data Row { month: YearMonth, original: Statement, revised: Statement }
 
@@ -131,7 +132,7 @@ pub spec fn is_in_sequence(rows: [Row], supplied: [Receipt]) -> Bool {
 
 // Returns a row for each month, up to and including `case.through`.
 pub fn compare(case: Case) -> List<Row> {
-  claim (fails cases.Problem) == not case.is_consistent()
+  claim (fails Problem) == not case.is_consistent()
   claim if succeeds { result.last() is some(last) and last.month == case.through }
   claim if succeeds {
     result.first() is some(first) and is_start(first.month, case)

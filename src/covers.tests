@@ -1,10 +1,11 @@
 // Tests whom an order covers, from a whole case to its result.
 import json
 import time { Date }
-import ./cases { Case, OrderId, Problem }
+import ./cases { Case }
 import ./ledger { Balance }
 import ./money { Amount }
 import ./orders { Child, Order }
+import ./problems { OrderId, Problem }
 import ./recalculation { recalculate }
 import ./samples { date, entry, flat_order }
 import ./sketches { ChildSketch, Sketch }

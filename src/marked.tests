@@ -1,8 +1,9 @@
 // Tests expenses that are marked as approved with the change, from a whole case to its result.
 import ./allocation { Debts, Split }
-import ./cases { Case, Problem }
+import ./cases { Case }
 import ./ledger { Balance, Statement }
 import ./money { Money }
+import ./problems { Problem }
 import ./recalculation { recalculate }
 import ./samples {
   certified, date, entry, flat_order, month, opened_in_debt, owing, with_marked_fees,

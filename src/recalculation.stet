@@ -13,6 +13,7 @@ import ./comparison { Row }
 import ./ledger { Balance }
 import ./money { Amount }
 import ./orders { support_for }
+import ./problems { Problem }
 import ./recovery
 import ./warnings { is_called_for, Warning, warnings_for }
 
@@ -190,14 +191,14 @@ proof fn same_schedule(case: Case, other: Case, balance: Balance) {
   }
 }
 
-// Fails with a `cases.Problem`, an `orders.MissingAmount` or `money.TooLarge`.
+// Fails with a `Problem`, an `orders.MissingAmount` or `money.TooLarge`.
 pub fn recalculate(case: Case) -> Recalculation {
   // Every case gets a result or a refusal.
   claim terminates
   claim never panics
 
   // A case's facts are objected to exactly when they're ambiguous or contradictory.
-  claim (fails cases.Problem) == not case.is_consistent()
+  claim (fails Problem) == not case.is_consistent()
 
   // The change takes effect on the first day that both the new orders and the local rules allow.
   claim if succeeds { result.requested_date == case.requested_date() }
