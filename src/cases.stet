@@ -1,7 +1,7 @@
 // The facts of a case, and the local rules.
 must only panic explicitly
 
-part cases/change, cases/validation
+part cases/change, cases/validation, proofs/cases
 
 import json { Json }
 import time { Date, YearMonth }
@@ -98,13 +98,6 @@ pub fn Case.receipts(self) -> List<Receipt> {
     + @direct_expenses.map(entry => entry.receipt(:direct_expense))
 }
 
-// A month that ends before the effective date keeps its support.
-pub proof fn earlier_support_stands(case: Case, month: YearMonth) {
-  claim if month < case.effective_date().year_month() {
-    case.revised_support(month) == case.old_support(month)
-  }
-}
-
 // Adding a child whom no old order covers changes no month's support in the old account, and none
 // before the effective date in the new one. The new orders may be reworded to take the child in.
 pub proof fn added_child_leaves_the_past(case: Case, larger: Case, at: Size, month: YearMonth) {
@@ -139,12 +132,6 @@ pub spec fn Case.has_terms_of(self, other: Case) -> Bool {
     and @rules == other.rules
 }
 
-pub proof fn same_support(case: Case, other: Case, month: YearMonth) {
-  require case.has_terms_of(other)
-  claim case.old_support(month) == other.old_support(month)
-  claim case.revised_support(month) == other.revised_support(month)
-}
-
 // This is the other case with its marked expenses left out.
 pub spec fn Case.is_unmarked_part_of(self, other: Case) -> Bool {
   other.has_terms_of(self)
@@ -152,46 +139,4 @@ pub spec fn Case.is_unmarked_part_of(self, other: Case) -> Bool {
     and @certified_balances == other.certified_balances
     and @payments == other.payments
     and @direct_expenses == other.direct_expenses.filter(each => not each.approved_with_change)
-}
-
-pub proof fn receipts_without_marked(case: Case, plain: Case) {
-  require case.is_consistent(), plain.is_unmarked_part_of(case)
-  claim plain.receipts() == case.receipts().filter(each => not each.approved_with_change)
-
-  payments = case.payments.map(entry => entry.receipt(:payment))
-  prove case.receipts()
-    == payments + case.direct_expenses.map(entry => entry.receipt(:direct_expense))
-  prove plain.receipts()
-    == payments + plain.direct_expenses.map(entry => entry.receipt(:direct_expense))
-  expenses_keep_marks(case.direct_expenses)
-}
-
-proof fn expenses_keep_marks(expenses: [Entry]) {
-  claim expenses
-      .map(entry => entry.receipt(:direct_expense))
-      .filter(each => not each.approved_with_change)
-    == expenses
-      .filter(each => not each.approved_with_change)
-      .map(entry => entry.receipt(:direct_expense))
-
-  if expenses.size > 0 { expenses_keep_marks(expenses[..expenses.size - 1]) }
-}
-
-// Nothing is due before the first order takes effect.
-pub proof fn support_starts(case: Case, month: YearMonth) {
-  require month < case.effective_date().year_month()
-  require every order in case.old_orders { month < order.from.year_month() }
-  claim case.old_support(month) == 0 and case.revised_support(month) == 0
-
-  prove every day: Date {
-    day.year_month() != month or cents_on(case.old_orders, case.children, day) == 0
-  }
-}
-
-// Nothing is due once every child's support has ended.
-pub proof fn support_ends(case: Case, month: YearMonth) {
-  require every child in case.children { child.support_ends.year_month() < month }
-  claim case.revised_support(month) == 0
-
-  prove every day: Date { day.year_month() != month or case.revised_cents_on(day) == 0 }
 }

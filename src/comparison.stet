@@ -103,7 +103,7 @@ fn first_month(case: Case) -> YearMonth {
       case.old_support(month) == 0 and case.revised_support(month) == 0
     }
   } by {
-    cases.support_starts(case, month)
+    cases.nothing_due_before_orders(case, month)
   }
 
   first

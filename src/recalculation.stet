@@ -135,7 +135,7 @@ fn last_supported_month(case: Case) -> YearMonth {
   prove every month: YearMonth {
     if month > last.support_ends.year_month() { case.revised_support(month) == 0 }
   } by {
-    cases.support_ends(case, month)
+    cases.nothing_due_after_last_child(case, month)
   }
 
   last.support_ends.year_month()
@@ -182,13 +182,6 @@ fn schedule_for(case: Case, balance: Balance) -> Schedule {
       balance, rules.catch_up.installment, future, rules.priority, rules.yearly_interest_percent,
     )
   )
-}
-
-proof fn same_schedule(case: Case, other: Case, balance: Balance) {
-  require case.has_terms_of(other), case.children.size > 0
-  claim if schedule_for(case, balance) returns a and schedule_for(other, balance) returns b {
-    a == b
-  }
 }
 
 // Fails with a `Problem`, an `orders.MissingAmount` or `money.TooLarge`.

@@ -1,4 +1,4 @@
-// Lemmas that show why a recovery plan needs no months but those that it was given.
+// Lemmas about a case's schedule.
 part of recalculation
 
 // Either the credit is gone by the end of `needed`, or no later month has any support.
@@ -41,5 +41,13 @@ proof fn recovery_fits_case(
     recovery.falls_short(less, credit, supports, minimum)
   } by {
     recovery.support_has_ended(less, credit, front, supports, minimum)
+  }
+}
+
+// A schedule depends on what was received only through the balance.
+pub proof fn same_schedule(case: Case, other: Case, balance: Balance) {
+  require case.has_terms_of(other), case.children.size > 0
+  claim if schedule_for(case, balance) returns a and schedule_for(other, balance) returns b {
+    a == b
   }
 }
