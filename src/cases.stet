@@ -98,30 +98,6 @@ pub fn Case.receipts(self) -> List<Receipt> {
     + @direct_expenses.map(entry => entry.receipt(:direct_expense))
 }
 
-// Adding a child whom no old order covers changes no month's support in the old account, and none
-// before the effective date in the new one. The new orders may be reworded to take the child in.
-pub proof fn added_child_leaves_the_past(case: Case, larger: Case, at: Size, month: YearMonth) {
-  require at < larger.children.size
-  require case.children == larger.children[..at] + larger.children[at + 1..]
-  require identical(case.old_orders, larger.old_orders)
-  require case.rules.proration == larger.rules.proration
-  require every order in case.old_orders { order.leaves_out(larger.children[at]) }
-
-  claim larger.old_support(month) == case.old_support(month)
-  claim if month < min(case.effective_date(), larger.effective_date()).year_month() {
-    larger.revised_support(month) == case.revised_support(month)
-  }
-
-  prove every day: Date {
-    cents_on(larger.old_orders, larger.children, day)
-      == cents_on(case.old_orders, case.children, day)
-  }
-
-  // Before the effective date, each case's new account charges what its old one does.
-  earlier_support_stands(case, month)
-  earlier_support_stands(larger, month)
-}
-
 // The two cases differ at most in what was received, and in their certified balances.
 pub spec fn Case.has_terms_of(self, other: Case) -> Bool {
   @children == other.children

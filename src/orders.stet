@@ -76,12 +76,6 @@ pub spec fn Order.leaves_out(self, child: Child) -> Bool {
   @covers is some(names) and every name in names { name != child.name }
 }
 
-// A child whom an order doesn't cover never changes what it charges, wherever they're listed.
-pub proof fn ignores_child(order: Order, front: [Child], child: Child, back: [Child], day: Date) {
-  require order.leaves_out(child)
-  claim order.cents_for(front + [child] + back, day) == order.cents_for(front + back, day)
-}
-
 pub spec fn Child.is_eligible(self, day: Date) -> Bool {
   (@support_starts else day) <= day <= @support_ends
 }

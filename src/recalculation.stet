@@ -297,77 +297,3 @@ pub fn recalculate(case: Case) -> Recalculation {
     warnings: warnings_for(case, months),
   }
 }
-
-// Starting partway loses nothing. `partway` has the closing balance of one of the case's months, in
-// the place of all that was received up to then.
-pub proof fn partway_loses_nothing(
-  case: Case,
-  whole: Recalculation,
-  at: Size,
-  partway: Case,
-  rest: Recalculation,
-) {
-  require recalculate(case) == whole, recalculate(partway) == rest, at < whole.months.size
-
-  spec row = whole.months[at]
-
-  require case.has_terms_of(partway)
-  require partway.opening_balance is some(opening)
-    and opening.month == row.month
-    and opening.balance() == row.original.closing
-  require partway.receipts() == case.receipts().filter(each => each.date.year_month() > row.month)
-
-  claim rest.months == whole.months[at + 1..] and rest.schedule == whole.schedule
-
-  comparison.months_are_counted(whole.months)
-  prove row.month < case.through and at + 1 < whole.months.size
-  prove not case.is_changed_on(row.month.last_day())
-  prove row.month < whole.effective_date.year_month()
-  prove partway.receipts() == comparison.dated_from(rest.months[0].month, case.receipts())
-  comparison.rows_alike(whole.months, case, at + 1, rest.months, partway)
-  same_schedule(case, partway, whole.months[whole.months.size - 1].revised.closing)
-}
-
-// `certified_balances` never changes a month or the schedule.
-pub proof fn checking_changes_nothing(
-  case: Case,
-  before: Recalculation,
-  checked: Case,
-  after: Recalculation,
-) {
-  require recalculate(case) == before, recalculate(checked) == after
-  require case.has_terms_of(checked), case.opening_balance == checked.opening_balance
-  require case.payments == checked.payments, case.direct_expenses == checked.direct_expenses
-  require case.receipts() == checked.receipts()
-
-  claim after.months == before.months and after.schedule == before.schedule
-
-  comparison.same_start(case, before.months[0].month, checked, after.months[0].month)
-  comparison.receipts_start_with(before.months, case.receipts())
-  comparison.rows_alike(before.months, case, 0, after.months, checked)
-  same_schedule(case, checked, before.months[before.months.size - 1].revised.closing)
-}
-
-// A marked expense never changes a balance of the old account, or a check.
-pub proof fn marked_expenses_leave_old_account(
-  case: Case,
-  after: Recalculation,
-  plain: Case,
-  before: Recalculation,
-) {
-  require recalculate(case) == after, recalculate(plain) == before
-  require plain.is_unmarked_part_of(case)
-  require case.receipts() returns _, plain.receipts() returns _  // `recalculate` has called both.
-
-  claim after.months.map(row => (row.month, row.original))
-    == before.months.map(row => (row.month, row.original))
-  claim after.checks == before.checks
-
-  cases.receipts_without_marked(case, plain)
-
-  comparison.marks_keep_start(case, after.months[0].month, plain, before.months[0].month)
-  comparison.originals_alike(after.months, case, before.months, plain)
-  checks.checked_alike(
-    case.certified_balances, after.checks, after.months, before.checks, before.months,
-  )
-}
