@@ -46,8 +46,8 @@ pub type Proration = orders.Proration
 pub type Priority = allocation.Priority
 pub type Debt = allocation.Debt
 pub type Rate = ledger.Rate
-pub type CatchUpRules = catch_up.Rules
-pub type RecoveryRules = recovery.Rules
+pub type CatchUpRules = cases.CatchUpRules
+pub type RecoveryRules = cases.RecoveryRules
 pub type Months = calendar.Months
 
 // The month-by-month comparison

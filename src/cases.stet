@@ -6,12 +6,11 @@ part cases/change, cases/validation, proofs/cases
 import json { Json }
 import time { Date, YearMonth }
 import ./allocation { Priority }
-import ./catch_up
+import ./calendar { Months }
 import ./ledger { Balance, Rate, Receipt, Source }
 import ./money { Amount }
 import ./orders { cents_on, Child, Order, prorated, Proration }
 import ./problems { OrderId, OrderList, Problem }
-import ./recovery
 
 // A payment, or an approved direct expense.
 pub data Entry {
@@ -44,13 +43,26 @@ pub type MonthsBack = Int where it >= 0
 // How far back a change may reach. With 0 months, it reaches the filing date.
 pub type Backdating = unlimited | months_before_filing(MonthsBack)
 
+// The schedule runs for at most `months`. If no installment is given, it's the smallest that clears
+// the debt in that time.
+pub data CatchUpRules { months: Months, installment: Amount? = none }
+
+// The credit is spread evenly over `months`, and takes longer where the minimum holds it back.
+// It comes back faster if support would otherwise end first.
+pub data RecoveryRules { months: Months, protected_minimum: Amount }
+
+// The credit divided by `months`, in cents and rounded up.
+pub spec fn RecoveryRules.even_cents(self, credit: Amount) -> Int {
+  (credit.units + @months - 1) / @months
+}
+
 pub data Rules {
   backdating: Backdating,
   proration: Proration,
   priority: Priority,
   yearly_interest_percent: Rate,
-  catch_up: catch_up.Rules,
-  recovery: recovery.Rules,
+  catch_up: CatchUpRules,
+  recovery: RecoveryRules,
 
   // For places where a backdated increase bears no interest until the court has decided it. Up to
   // and including this month, no more interest is charged than the old orders would have charged.

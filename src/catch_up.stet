@@ -5,15 +5,9 @@ part proofs/catch_up
 
 import time { YearMonth }
 import ./allocation { Debt, Priority }
-import ./calendar { Months }
+import ./future_months { FutureMonth, supports_in }
 import ./ledger { Balance, Rate, Receipt, run_month }
 import ./money { Amount, Money }
-
-// The schedule runs for at most `months`. If no installment is given, it's the smallest that clears
-// the debt in that time.
-pub data Rules { months: Months, installment: Amount? = none }
-
-pub data FutureMonth { month: YearMonth, support: Amount }
 
 pub data Installment {
   month: YearMonth,
@@ -36,7 +30,7 @@ pub spec fn Schedule.accounts_for(self, debt: Balance) -> Bool {
 }
 
 // The installments take the future months in turn, each with its own support.
-spec fn keeps_to(installments: [Installment], future: [FutureMonth]) -> Bool {
+spec fn take_months_in_turn(installments: [Installment], future: [FutureMonth]) -> Bool {
   installments.size <= future.size and every at, each in installments {
     each.month == future[at].month and each.support == future[at].support
   }
@@ -84,8 +78,6 @@ pub spec fn clears(
 ) -> Bool {
   owing_in(debt).after_months(supports, extra, priority, rate) == Owing { arrears: 0, interest: 0 }
 }
-
-pub spec fn supports_in(future: [FutureMonth]) -> [Int] { future.map(each => each.support.units) }
 
 // The part of a shortfall that falls on this debt.
 spec fn Owing.unpaid(self, debt: Debt, short: Int, support: Int, priority: Priority) -> Int {
@@ -148,7 +140,7 @@ fn pay_off(
   priority: Priority,
   rate: Rate,
 ) -> Schedule {
-  claim if succeeds { keeps_to(result.installments, future) }
+  claim if succeeds { take_months_in_turn(result.installments, future) }
   claim if succeeds and debt.credit == 0 { result.accounts_for(debt) }
   claim if succeeds and debt.credit == 0 { result.pays(installment, debt, priority, rate) }
   claim if succeeds {
@@ -166,7 +158,7 @@ fn pay_off(
 
   var installments = List<Installment>(), balance = debt
   for at, FutureMonth { month, support } in future {
-    invariant installments.size == at and keeps_to(installments, future)
+    invariant installments.size == at and take_months_in_turn(installments, future)
     invariant at > 0 or balance == debt
     invariant if debt.credit == 0 {
       balance.credit == 0
@@ -223,7 +215,7 @@ pub fn plan(
   rate: Rate,
 ) -> Schedule {
   require debt.credit == 0
-  claim if succeeds { keeps_to(result.installments, future) }
+  claim if succeeds { take_months_in_turn(result.installments, future) }
   claim if succeeds { result.accounts_for(debt) }
   claim if succeeds {
     result.pays(installment else result.first_extra(), debt, priority, rate)

@@ -1,4 +1,4 @@
-import ./calendar { months_after }
+import ./calendar { Months, months_after }
 import ./samples { month }
 
 const arrears_first: Priority = [:current, :arrears, :interest]

@@ -7,9 +7,10 @@ import json { Json }
 import time { Date, YearMonth }
 import ./calendar
 import ./cases { Case, CertifiedBalance }
-import ./catch_up { FutureMonth }
+import ./catch_up
 import ./checks { Check, check_balances, is_old_balance, lists_each }
 import ./comparison { Row }
+import ./future_months { FutureMonth, run_on_from, supports_ahead, supports_in }
 import ./ledger { Balance }
 import ./money { Amount }
 import ./orders { support_for }
@@ -79,7 +80,8 @@ spec fn Schedule.recovers_promptly(self, case: Case, credit: Amount) -> Bool {
 // The even share is raised only as far as it takes to recover all that the minimum allows.
 spec fn Schedule.deducts_least(self, case: Case, credit: Amount) -> Bool {
   :recovery(plan) = self else return true
-  plan.deducts_least(credit, future_supports(case), case.rules.recovery)
+  supports = supports_ahead(case, calendar.months_left(case.through))
+  plan.deducts_least(credit, supports, case.rules.recovery)
 }
 
 // Credit is reported as unrecovered only if no future month pays more than the protected minimum.
@@ -109,23 +111,10 @@ spec fn Schedule.catches_up(self, case: Case, debt: Balance) -> Bool {
 spec fn Schedule.asks_least(self, case: Case, debt: Balance) -> Bool {
   :catch_up(plan) = self else return true
   rules = case.rules
-  supports = catch_up_supports(case)
+  supports = supports_ahead(case, rules.catch_up.months)
   rules.catch_up.installment is not none or every less in 0..plan.first_extra().units {
     not catch_up.clears(less, debt, supports, rules.priority, rules.yearly_interest_percent)
   }
-}
-
-// The support in each month that catching up may take.
-spec fn catch_up_supports(case: Case) -> [Int] {
-  months = min(case.rules.catch_up.months, calendar.months_left(case.through))
-  range_list(1, months + 1)
-    .map(n => case.revised_support(case.through.plus_months(n) else case.through))
-}
-
-// The support in each month after the statement, to the end of the calendar.
-spec fn future_supports(case: Case) -> [Int] {
-  range_list(1, calendar.months_left(case.through) + 1)
-    .map(n => case.revised_support(case.through.plus_months(n) else case.through))
 }
 
 fn last_supported_month(case: Case) -> YearMonth {
@@ -176,7 +165,7 @@ fn schedule_for(case: Case, balance: Balance) -> Schedule {
     support: support_for(month, revised_orders, case.children, rules.proration),
   })
 
-  prove future.map(each => each.support.units) == catch_up_supports(case)
+  prove future.map(each => each.support.units) == supports_ahead(case, rules.catch_up.months)
   :catch_up(
     catch_up.plan(
       balance, rules.catch_up.installment, future, rules.priority, rules.yearly_interest_percent,

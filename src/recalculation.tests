@@ -1,3 +1,4 @@
+import ./cases { RecoveryRules }
 import ./orders { Child, Order }
 import ./samples { certified, changed_to, date, entry, flat_order, month, overpaid, owing }
 
@@ -41,7 +42,7 @@ test "recovery follows later steps of the order, and stops when support ends" {
 fn slow_recovery(support_ends: Str, minimum: Amount = 150) -> (List<Amount>, Amount) {
   var case = overpaid()
   case.children[0].support_ends = date(support_ends)
-  case.rules.recovery = recovery.Rules { months: 24, protected_minimum: minimum }
+  case.rules.recovery = RecoveryRules { months: 24, protected_minimum: minimum }
   :recovery(plan) = recalculate(case).schedule else panic("there's a credit")
   (plan.deductions.map(each => each.deducted), plan.unrecovered)
 }

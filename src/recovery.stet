@@ -4,13 +4,9 @@ must only panic explicitly
 part proofs/recovery
 
 import time { YearMonth }
+import ./cases { RecoveryRules }
+import ./future_months { FutureMonth, run_on_from, supports_in }
 import ./money { Amount, Money }
-import ./calendar { Months }
-import ./catch_up { FutureMonth, supports_in }
-
-// The credit is spread evenly over `months`, and takes longer where the minimum holds it back.
-// It comes back faster if support would otherwise end first.
-pub data Rules { months: Months, protected_minimum: Amount }
 
 pub data Deduction {
   month: YearMonth,
@@ -40,11 +36,8 @@ pub spec fn Schedule.accounts_for(self, credit: Amount) -> Bool {
   @deductions.sum(each => each.deducted.units) + @unrecovered.units == credit.units
 }
 
-// The credit divided by `months`, in cents and rounded up.
-pub spec fn Rules.even_cents(self, credit: Amount) -> Int { (credit.units + @months - 1) / @months }
-
 // The schedule's share in cents, which is the even one unless some month deducts more.
-pub spec fn Schedule.share(self, credit: Amount, rules: Rules) -> Int {
+pub spec fn Schedule.share(self, credit: Amount, rules: RecoveryRules) -> Int {
   max(rules.even_cents(credit), @deductions.map(each => each.deducted.units).max() else 0)
 }
 
@@ -76,7 +69,12 @@ pub spec fn falls_short(share: Int, credit: Amount, supports: [Int], minimum: Am
 }
 
 // The share is raised only past those that fall short.
-pub spec fn Schedule.deducts_least(self, credit: Amount, supports: [Int], rules: Rules) -> Bool {
+pub spec fn Schedule.deducts_least(
+  self,
+  credit: Amount,
+  supports: [Int],
+  rules: RecoveryRules,
+) -> Bool {
   every less in rules.even_cents(credit)..@share(credit, rules) {
     falls_short(less, credit, supports, rules.protected_minimum)
   }
@@ -84,7 +82,7 @@ pub spec fn Schedule.deducts_least(self, credit: Amount, supports: [Int], rules:
 
 // Each deduction is from one of these months, in their order. One is passed over only if it has
 // nothing above the minimum.
-pub spec fn keeps_to(schedule: Schedule, future: [FutureMonth], minimum: Amount) -> Bool {
+pub spec fn deducts_from(schedule: Schedule, future: [FutureMonth], minimum: Amount) -> Bool {
   (every each in schedule.deductions {
     any due in future { due.month == each.month and due.support == each.support }
   })
@@ -93,15 +91,10 @@ pub spec fn keeps_to(schedule: Schedule, future: [FutureMonth], minimum: Amount)
     }
 }
 
-// These are the months that come straight after `after`.
-pub spec fn follow(after: YearMonth, future: [FutureMonth]) -> Bool {
-  every at, each in future { after.months_until(each.month) == at + 1 }
-}
+fn even_share(credit: Amount, rules: RecoveryRules) -> Amount {
+  claim result.units == rules.even_cents(credit)
 
-fn Rules.even_share(self, credit: Amount) -> Amount {
-  claim result.units == @even_cents(credit)
-
-  credit.div(@months, :up)
+  credit.div(rules.months, :up)
 }
 
 // The months after `after`, until the even share has recovered the credit or `last` is over. No
@@ -110,10 +103,10 @@ pub fn months_needed<E>(
   credit: Amount,
   after: YearMonth,
   last: YearMonth,
-  rules: Rules,
+  rules: RecoveryRules,
   support_in: pure fn(YearMonth) -> Amount fails E,
 ) -> List<FutureMonth> {
-  claim if succeeds { follow(after, result) }
+  claim if succeeds { run_on_from(after, result) }
   claim if succeeds {
     every each in result { each.support == support_in(each.month) }
   }
@@ -124,11 +117,11 @@ pub fn months_needed<E>(
         >= credit.units
   }
 
-  share = rules.even_share(credit)
+  share = even_share(credit, rules)
   var future = List<FutureMonth>(), credit_left = credit, month = after
   while credit_left > 0 and month < last {
     decreases month.months_until(last)
-    invariant follow(after, future) and after.months_until(month) == future.size
+    invariant run_on_from(after, future) and after.months_until(month) == future.size
     invariant credit_left.units == max(
       credit.units - recoverable(share.units, supports_in(future), rules.protected_minimum),
       0,
@@ -152,8 +145,8 @@ fn deduct(share: Amount, credit: Amount, future: [FutureMonth], minimum: Amount)
   proved require share > 0 or credit == 0
   claim result.accounts_for(credit) and result.takes_shares(share.units, credit, minimum)
   claim every after: YearMonth {
-    if follow(after, future) {
-      result.protects(minimum, after) and keeps_to(result, future, minimum)
+    if run_on_from(after, future) {
+      result.protects(minimum, after) and deducts_from(result, future, minimum)
     }
   }
 
@@ -167,9 +160,9 @@ fn deduct(share: Amount, credit: Amount, future: [FutureMonth], minimum: Amount)
   for at, FutureMonth { month, support } in future {
     invariant credit_left == (deductions.last()?.credit_left else credit)
     invariant every after: YearMonth {
-      if follow(after, future) {
+      if run_on_from(after, future) {
         Schedule { deductions, unrecovered: credit_left }.protects(minimum, after)
-          and keeps_to(Schedule { deductions, unrecovered: credit_left }, future[..at], minimum)
+          and deducts_from(Schedule { deductions, unrecovered: credit_left }, future[..at], minimum)
       }
     }
 
@@ -188,12 +181,12 @@ fn Schedule.could_recover_more(self, minimum: Amount) -> Bool {
 }
 
 // Deducts the even share, or else the smallest that recovers as much as the minimum allows.
-pub fn plan(credit: Amount, future: [FutureMonth], rules: Rules) -> Schedule {
+pub fn plan(credit: Amount, future: [FutureMonth], rules: RecoveryRules) -> Schedule {
   claim result.accounts_for(credit)
   claim every after: YearMonth {
-    if follow(after, future) {
+    if run_on_from(after, future) {
       result.protects(rules.protected_minimum, after)
-        and keeps_to(result, future, rules.protected_minimum)
+        and deducts_from(result, future, rules.protected_minimum)
     }
   }
 
@@ -207,11 +200,11 @@ pub fn plan(credit: Amount, future: [FutureMonth], rules: Rules) -> Schedule {
   }
 
   minimum = rules.protected_minimum
-  even = deduct(rules.even_share(credit), credit, future, minimum)
+  even = deduct(even_share(credit, rules), credit, future, minimum)
   if not even.could_recover_more(minimum) { return even }
 
   // A larger share never recovers less, so a binary search finds the smallest.
-  var too_little = rules.even_share(credit), enough = credit
+  var too_little = even_share(credit, rules), enough = credit
   var best = deduct(enough, credit, future, minimum)
   while enough - too_little > 0.01 {
     invariant rules.even_cents(credit) <= too_little.units and too_little <= enough <= credit

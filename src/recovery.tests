@@ -1,10 +1,11 @@
+import ./calendar { Months }
 import ./samples { month }
 
 // `supports` has the amount for each month from January 2027 until support ends.
 fn plan_for(credit: Amount, months: Months, supports: [Amount]) -> Schedule {
   after = month("2026-12")
   last = after.plus_months(supports.size) else panic("that's within the calendar")
-  rules = Rules { months, protected_minimum: 200 }
+  rules = RecoveryRules { months, protected_minimum: 200 }
   needed = months_needed(credit, after, last, rules, each => supports[after.months_until(each) - 1])
   plan(credit, needed, rules)
 }

@@ -1,12 +1,10 @@
 // Helpers that the tests share.
 import json
 import time { Date, YearMonth }
-import ./cases { Case, CertifiedBalance, Entry, Rules }
-import ./catch_up
+import ./cases { Case, CatchUpRules, CertifiedBalance, Entry, RecoveryRules, Rules }
 import ./ledger { Balance }
 import ./money { Amount }
 import ./orders { Child, Order }
-import ./recovery
 
 pub fn date(text: Str) -> Date { Date.read(text) else panic("that isn't a date") }
 
@@ -51,8 +49,8 @@ pub fn changed_to(amount: Amount) -> Case {
       proration: :by_day,
       priority: [:current, :arrears, :interest],
       yearly_interest_percent: 12,
-      catch_up: catch_up.Rules { months: 4 },
-      recovery: recovery.Rules { months: 4, protected_minimum: 150 },
+      catch_up: CatchUpRules { months: 4 },
+      recovery: RecoveryRules { months: 4, protected_minimum: 150 },
     },
   }
 }

@@ -1,12 +1,10 @@
 // Turns generated values into valid cases.
 import time { Date, YearMonth }
 import ./allocation { Priority }
-import ./cases { Case, CertifiedBalance, Entry, Rules }
-import ./catch_up
+import ./cases { Case, CatchUpRules, CertifiedBalance, Entry, RecoveryRules, Rules }
 import ./ledger { Rate }
 import ./money { Amount, Money }
 import ./orders { Child, Order, Proration, Terms }
-import ./recovery
 import ./samples { date }
 
 // A case's dates are counted in days from January 1 of its first year. They span three years, and a
@@ -151,11 +149,11 @@ fn Sketch.to_rules(self) -> Rules {
     priority: priorities[@priority % 6],
     yearly_interest_percent: Rate.units(@rate),
     no_extra_interest_through: @waiver.map(index => @month_at(index % (@last_month + 1))),
-    catch_up: catch_up.Rules {
+    catch_up: CatchUpRules {
       months: @catch_up_months + 1,
       installment: @installment.map(each => cents(each)),
     },
-    recovery: recovery.Rules { months: @recovery_months + 1, protected_minimum: cents(@minimum) },
+    recovery: RecoveryRules { months: @recovery_months + 1, protected_minimum: cents(@minimum) },
   }
 }
 

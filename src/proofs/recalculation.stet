@@ -13,10 +13,10 @@ proof fn recovery_fits_case(
   spec minimum = rules.protected_minimum
 
   require every month: YearMonth { month <= last or case.revised_support(month) == 0 }
-  require recovery.follow(case.through, needed), recovery.keeps_to(plan, needed, minimum)
+  require run_on_from(case.through, needed), recovery.deducts_from(plan, needed, minimum)
   require every each in needed { each.support.units == case.revised_support(each.month) }
   require plan.takes_shares(plan.share(credit, rules), credit, minimum)
-  require plan.deducts_least(credit, catch_up.supports_in(needed), rules)
+  require plan.deducts_least(credit, supports_in(needed), rules)
   require plan.unrecovered == 0 or every each in plan.deductions { each.to_pay <= minimum }
   require needed.size >= case.through.months_until(last)
     or (plan.unrecovered == 0 and plan.share(credit, rules) == rules.even_cents(credit))
@@ -34,8 +34,8 @@ proof fn recovery_fits_case(
     prove if at < needed.size { needed[at].month == month }
   }
 
-  front = catch_up.supports_in(needed)
-  supports = future_supports(case)
+  front = supports_in(needed)
+  supports = supports_ahead(case, calendar.months_left(case.through))
   prove front == supports[..front.size]
   prove every less in rules.even_cents(credit)..plan.share(credit, rules) {
     recovery.falls_short(less, credit, supports, minimum)

@@ -2,7 +2,7 @@
 part of recovery
 
 // A schedule that was made with some share also keeps to the one that can be read from it.
-proof fn takes_own_share(schedule: Schedule, share: Int, credit: Amount, rules: Rules) {
+proof fn takes_own_share(schedule: Schedule, share: Int, credit: Amount, rules: RecoveryRules) {
   require share >= rules.even_cents(credit)
   require schedule.takes_shares(share, credit, rules.protected_minimum)
   claim schedule.share(credit, rules) <= share
