@@ -5,9 +5,12 @@ part proofs/catch_up
 
 import time { YearMonth }
 import ./allocation { Debt, Priority }
-import ./future_months { FutureMonth, supports_in }
+import ./calendar
+import ./cases { Case }
+import ./future_months { FutureMonth, supports_ahead, supports_in }
 import ./ledger { Balance, Rate, Receipt, run_month }
 import ./money { Amount, Money }
+import ./orders { support_for }
 
 pub data Installment {
   month: YearMonth,
@@ -131,6 +134,40 @@ spec fn Installment.follows(
       == owing_in(opening).after_month(@support.units, installment.units, priority, rate)
 }
 
+// Each month's support is what the revised orders call for. Installments start straight after the
+// statement, and take no more months than the rules allow.
+pub spec fn Schedule.charges_support(self, case: Case) -> Bool {
+  @installments.size <= case.rules.catch_up.months and every at, each in @installments {
+    case.through.months_until(each.month) == at + 1
+      and each.support.units == case.revised_support(each.month)
+  }
+}
+
+// How many months catching up may take, by the rules and the calendar.
+spec fn months_allowed(case: Case) -> Int {
+  min(case.rules.catch_up.months, calendar.months_left(case.through))
+}
+
+// The installment is the same each month, and is the fixed one if there is one. It stops early only
+// when the debt is gone. One that's worked out clears the debt, unless the calendar has ended.
+pub spec fn Schedule.catches_up(self, case: Case, debt: Balance) -> Bool {
+  rules = case.rules
+  fixed = rules.catch_up.installment
+  months = months_allowed(case)
+  @pays(fixed else @first_extra(), debt, rules.priority, rules.yearly_interest_percent)
+    and (@remaining == Balance {} or @installments.size == months)
+    and (@remaining == Balance {} or fixed is not none or months == 0)
+}
+
+// An installment that's worked out is the smallest that clears the debt in time.
+pub spec fn Schedule.asks_least(self, case: Case, debt: Balance) -> Bool {
+  rules = case.rules
+  supports = supports_ahead(case)[..months_allowed(case)]
+  rules.catch_up.installment is not none or every less in 0..@first_extra().units {
+    not clears(less, debt, supports, rules.priority, rules.yearly_interest_percent)
+  }
+}
+
 // Pays `installment` on top of each month's support until the debt is gone. The payments go through
 // the same ledger as past ones, so a later statement will agree with the schedule.
 fn pay_off(
@@ -207,7 +244,7 @@ fn pay_off(
 }
 
 // Uses the installment if there is one, and otherwise the smallest that clears the debt in time.
-pub fn plan(
+fn plan(
   debt: Balance,
   installment: Amount?,
   future: [FutureMonth],
@@ -259,4 +296,23 @@ pub fn plan(
   }
 
   best
+}
+
+// Plans how to pay the debt that stands at the end of the case's statement.
+pub fn schedule_for(case: Case, debt: Balance) -> Schedule {
+  require debt.credit == 0
+  claim if succeeds { result.accounts_for(debt) and result.charges_support(case) }
+  claim if succeeds {
+    result.catches_up(case, debt) and result.asks_least(case, debt)
+  }
+
+  rules = case.rules
+  revised_orders = case.revised_orders()
+  future = calendar.months_after(case.through, rules.catch_up.months).map(month => FutureMonth {
+    month,
+    support: support_for(month, revised_orders, case.children, rules.proration),
+  })
+
+  prove supports_in(future) == supports_ahead(case)[..months_allowed(case)]
+  plan(debt, rules.catch_up.installment, future, rules.priority, rules.yearly_interest_percent)
 }

@@ -16,9 +16,8 @@ pub spec fn run_on_from(month: YearMonth, future: [FutureMonth]) -> Bool {
   every at, each in future { month.months_until(each.month) == at + 1 }
 }
 
-// The support in cents for each of `count` months after the statement, or for as many of them as
-// the calendar has.
-pub spec fn supports_ahead(case: Case, count: Int) -> [Int] {
-  range_list(1, min(count, calendar.months_left(case.through)) + 1)
+// The support in cents for each month after the statement, to the end of the calendar.
+pub spec fn supports_ahead(case: Case) -> [Int] {
+  range_list(1, calendar.months_left(case.through) + 1)
     .map(n => case.revised_support(case.through.plus_months(n) else case.through))
 }

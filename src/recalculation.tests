@@ -1,4 +1,5 @@
 import ./cases { RecoveryRules }
+import ./money { Amount }
 import ./orders { Child, Order }
 import ./samples { certified, changed_to, date, entry, flat_order, month, overpaid, owing }
 

@@ -4,9 +4,10 @@ must only panic explicitly
 part proofs/recovery
 
 import time { YearMonth }
-import ./cases { RecoveryRules }
-import ./future_months { FutureMonth, run_on_from, supports_in }
+import ./cases { Case, RecoveryRules }
+import ./future_months { FutureMonth, run_on_from, supports_ahead, supports_in }
 import ./money { Amount, Money }
+import ./orders { support_for }
 
 pub data Deduction {
   month: YearMonth,
@@ -57,13 +58,39 @@ pub spec fn Schedule.passes_over(self, month: YearMonth) -> Bool {
     and (@unrecovered > 0 or any each in @deductions { each.month > month })
 }
 
+// Each month's support is what the revised orders call for.
+pub spec fn Schedule.charges_support(self, case: Case) -> Bool {
+  every each in @deductions { each.support.units == case.revised_support(each.month) }
+}
+
+// Credit comes back as fast as the rules allow. While any is left, a future month is passed over
+// only if its support is at or below the minimum.
+pub spec fn Schedule.recovers_promptly(self, case: Case, credit: Amount) -> Bool {
+  rules = case.rules.recovery
+  @takes_shares(@share(credit, rules), credit, rules.protected_minimum) and every month: YearMonth {
+    if month > case.through and @passes_over(month) {
+      case.revised_support(month) <= rules.protected_minimum.units
+    }
+  }
+}
+
+// Credit is reported as unrecovered only if no future month pays more than the protected minimum.
+pub spec fn Schedule.recovers_all_it_can(self, case: Case) -> Bool {
+  minimum = case.rules.recovery.protected_minimum
+  @unrecovered == 0 or every month: YearMonth {
+    month <= case.through
+      or case.revised_support(month) <= minimum.units
+      or any each in @deductions { each.month == month and each.to_pay <= minimum }
+  }
+}
+
 // The most that this share can recover from months with these amounts of support, in cents.
-pub spec fn recoverable(share: Int, supports: [Int], minimum: Amount) -> Int {
+spec fn recoverable(share: Int, supports: [Int], minimum: Amount) -> Int {
   supports.sum(support => min(share, max(support - minimum.units, 0)))
 }
 
 // This share would leave credit, although some month would still pay more than the minimum.
-pub spec fn falls_short(share: Int, credit: Amount, supports: [Int], minimum: Amount) -> Bool {
+spec fn falls_short(share: Int, credit: Amount, supports: [Int], minimum: Amount) -> Bool {
   recoverable(share, supports, minimum) < credit.units
     and any support in supports { support - share > minimum.units }
 }
@@ -80,9 +107,15 @@ pub spec fn Schedule.deducts_least(
   }
 }
 
+// The even share is raised only as far as it takes to recover all that the minimum allows, from
+// every month to the end of the calendar.
+pub spec fn Schedule.raises_least(self, case: Case, credit: Amount) -> Bool {
+  @deducts_least(credit, supports_ahead(case), case.rules.recovery)
+}
+
 // Each deduction is from one of these months, in their order. One is passed over only if it has
 // nothing above the minimum.
-pub spec fn deducts_from(schedule: Schedule, future: [FutureMonth], minimum: Amount) -> Bool {
+spec fn deducts_from(schedule: Schedule, future: [FutureMonth], minimum: Amount) -> Bool {
   (every each in schedule.deductions {
     any due in future { due.month == each.month and due.support == each.support }
   })
@@ -97,40 +130,48 @@ fn even_share(credit: Amount, rules: RecoveryRules) -> Amount {
   credit.div(rules.months, :up)
 }
 
-// The months after `after`, until the even share has recovered the credit or `last` is over. No
-// later month is worked out, since a case isn't refused for an amount that it doesn't need.
-pub fn months_needed<E>(
-  credit: Amount,
-  after: YearMonth,
-  last: YearMonth,
-  rules: RecoveryRules,
-  support_in: pure fn(YearMonth) -> Amount fails E,
-) -> List<FutureMonth> {
-  claim if succeeds { run_on_from(after, result) }
+fn last_supported_month(case: Case) -> YearMonth {
+  claim every month: YearMonth { month <= result or case.revised_support(month) == 0 }
+
+  last = case.children.max_by(child => child.support_ends) else panic("a valid case has children")
+  prove every month: YearMonth {
+    if month > last.support_ends.year_month() { case.revised_support(month) == 0 }
+  } by {
+    cases.nothing_due_after_last_child(case, month)
+  }
+
+  last.support_ends.year_month()
+}
+
+// The months after the statement, until the even share has recovered the credit or `last` is over.
+// No later month is worked out, since a case isn't refused for an amount that it doesn't need.
+fn months_needed(case: Case, credit: Amount, last: YearMonth) -> List<FutureMonth> {
+  claim if succeeds { run_on_from(case.through, result) }
   claim if succeeds {
-    every each in result { each.support == support_in(each.month) }
+    every each in result { each.support.units == case.revised_support(each.month) }
   }
 
   claim if succeeds {
-    result.size >= after.months_until(last)
+    rules = case.rules.recovery
+    result.size >= case.through.months_until(last)
       or recoverable(rules.even_cents(credit), supports_in(result), rules.protected_minimum)
         >= credit.units
   }
 
-  share = even_share(credit, rules)
-  var future = List<FutureMonth>(), credit_left = credit, month = after
+  revised_orders = case.revised_orders()
+  share = even_share(credit, case.rules.recovery)
+  minimum = case.rules.recovery.protected_minimum
+  var future = List<FutureMonth>(), credit_left = credit, month = case.through
   while credit_left > 0 and month < last {
     decreases month.months_until(last)
-    invariant run_on_from(after, future) and after.months_until(month) == future.size
-    invariant credit_left.units == max(
-      credit.units - recoverable(share.units, supports_in(future), rules.protected_minimum),
-      0,
-    )
+    invariant run_on_from(case.through, future) and case.through.months_until(month) == future.size
+    invariant credit_left.units
+      == max(credit.units - recoverable(share.units, supports_in(future), minimum), 0)
 
     month = month.plus_months(1) else panic("the last month is still to come")
-    support = support_in(month)
+    support = support_for(month, revised_orders, case.children, case.rules.proration)
     future.push(FutureMonth { month, support })
-    credit_left -= deduction(share, credit_left, support, rules.protected_minimum)
+    credit_left -= deduction(share, credit_left, support, minimum)
   }
 
   future
@@ -181,7 +222,7 @@ fn Schedule.could_recover_more(self, minimum: Amount) -> Bool {
 }
 
 // Deducts the even share, or else the smallest that recovers as much as the minimum allows.
-pub fn plan(credit: Amount, future: [FutureMonth], rules: RecoveryRules) -> Schedule {
+fn plan(credit: Amount, future: [FutureMonth], rules: RecoveryRules) -> Schedule {
   claim result.accounts_for(credit)
   claim every after: YearMonth {
     if run_on_from(after, future) {
@@ -224,4 +265,25 @@ pub fn plan(credit: Amount, future: [FutureMonth], rules: RecoveryRules) -> Sche
 
   proof takes_own_share(best, enough.units, credit, rules)
   best
+}
+
+// Plans how to give back the credit that stands at the end of the case's statement.
+pub fn schedule_for(case: Case, credit: Amount) -> Schedule {
+  require case.children.size > 0
+  claim if succeeds { result.accounts_for(credit) and result.charges_support(case) }
+  claim if succeeds {
+    result.protects(case.rules.recovery.protected_minimum, case.through)
+  }
+
+  claim if succeeds {
+    result.recovers_promptly(case, credit) and result.recovers_all_it_can(case)
+  }
+
+  claim if succeeds { result.raises_least(case, credit) }
+
+  last = last_supported_month(case)
+  needed = months_needed(case, credit, last)
+  schedule = plan(credit, needed, case.rules.recovery)
+  proof later_months_add_nothing(case, credit, last, needed, schedule)
+  schedule
 }

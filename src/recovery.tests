@@ -1,13 +1,20 @@
 import ./calendar { Months }
-import ./samples { month }
+import ./samples { flat_order, month, overpaid }
 
 // `supports` has the amount for each month from January 2027 until support ends.
 fn plan_for(credit: Amount, months: Months, supports: [Amount]) -> Schedule {
-  after = month("2026-12")
-  last = after.plus_months(supports.size) else panic("that's within the calendar")
-  rules = RecoveryRules { months, protected_minimum: 200 }
-  needed = months_needed(credit, after, last, rules, each => supports[after.months_until(each) - 1])
-  plan(credit, needed, rules)
+  var case = overpaid()
+  case.through = month("2026-12")
+  case.rules.recovery = RecoveryRules { months, protected_minimum: 200 }
+
+  var last = case.through
+  for support in supports {
+    last = last.plus_months(1) else panic("that's within the calendar")
+    case.new_orders.push(flat_order("{last}-01", support))
+  }
+
+  case.children[0].support_ends = last.last_day()
+  schedule_for(case, credit)
 }
 
 fn Schedule.amounts(self) -> List<Amount> { @deductions.map(each => each.deducted) }
