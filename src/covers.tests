@@ -3,41 +3,27 @@ import json
 import time { Date }
 import ./cases { Case }
 import ./ledger { Balance }
-import ./money { Amount }
 import ./orders { Child, Order }
 import ./problems { OrderId, Problem }
 import ./recalculation { recalculate }
-import ./samples { date, entry, flat_order }
+import ./results { deductions, final_balance, new_account, old_account, supports }
+import ./samples { date, entry, order_for }
 import ./sketches { ChildSketch, Sketch }
 import ./warnings { Warning }
 
 const new_child_json: Str = embed "../examples/new_child.json"
 
 // An old order of 500 for Ana was paid in full until her support ended in March. A new order adds
-// her brother Ben, who was born in February, and takes effect in July.
+// her brother Ben, who was born in February, and takes effect in July. The statement runs
+// from January to August.
 fn new_child() -> Case { json.decode_strict<Case>(new_child_json) }
 
-// What's due from January to August, and the balance at the end.
-data Account { due: List<Amount>, closing: Balance }
-
-fn old_account(case: Case) -> Account {
-  statements = recalculate(case).months.map(row => row.original)
-  Account { due: statements.map(each => each.support), closing: statements[7].closing }
-}
-
-fn new_account(case: Case) -> Account {
-  statements = recalculate(case).months.map(row => row.revised)
-  Account { due: statements.map(each => each.support), closing: statements[7].closing }
-}
-
 test "an undivided order stops with the last child that it covers" {
-  expect new_account(new_child()) == Account {
-    due: [500, 500, 500, 0, 0, 0, 400, 400],
-    closing: Balance { arrears: 800, interest: 2 },
-  }
+  expect supports(new_account(new_child())) == [500, 500, 500, 0, 0, 0, 400, 400]
+  expect final_balance(new_account(new_child())) == Balance { arrears: 800, interest: 2 }
 
-  expect old_account(new_child())
-    == Account { due: [500, 500, 500, 0, 0, 0, 0, 0], closing: Balance {} }
+  expect supports(old_account(new_child())) == [500, 500, 500, 0, 0, 0, 0, 0]
+  expect final_balance(old_account(new_child())) == Balance {}
 }
 
 test "an order by count needs no amount for a child that it doesn't cover" {
@@ -53,19 +39,11 @@ test "an order by count goes by how many of the children that it covers are supp
   case.old_orders[0].monthly = :by_count([600, 900])
   case.old_orders[0].covers = ["Cy", "Ana"]
   case.new_orders[0].monthly = :by_count([400, 700, 950])
-  expect old_account(case) == Account {
-    due: [900, 900, 745.16, 600, 600, 0, 0, 0],
-    closing: Balance { arrears: 2245.16, interest: 53.15 },
-  }
+  expect supports(old_account(case)) == [900, 900, 745.16, 600, 600, 0, 0, 0]
+  expect final_balance(old_account(case)) == Balance { arrears: 2245.16, interest: 53.15 }
 
-  expect new_account(case) == Account {
-    due: [900, 900, 745.16, 600, 600, 0, 400, 400],
-    closing: Balance { arrears: 3045.16, interest: 55.15 },
-  }
-}
-
-fn order_for(name: Str, from: Str, amount: Amount) -> Order {
-  Order { ..flat_order(from, amount), covers: [name] }
+  expect supports(new_account(case)) == [900, 900, 745.16, 600, 600, 0, 400, 400]
+  expect final_balance(new_account(case)) == Balance { arrears: 3045.16, interest: 55.15 }
 }
 
 test "credit isn't deducted after the last covered child's support ends" {
@@ -73,18 +51,16 @@ test "credit isn't deducted after the last covered child's support ends" {
   case.children[0].support_ends = date("2026-10-31")
   case.new_orders = [order_for("Ana", "2026-07-01", 300)]
   case.payments = List.filled_by(8, i => entry("p{i + 1}", "2026-0{i + 1}-01", 500))
-  expect new_account(case).closing == Balance { credit: 400 }
-  expect recalculate(case).schedule is :recovery(plan)
-    and plan.deductions.map(each => "{each.month} {each.deducted}")
-      == ["2026-09 100.00", "2026-10 100.00"]
-    and plan.unrecovered == 200
+  expect final_balance(new_account(case)) == Balance { credit: 400 }
+  expect deductions(case) == ["2026-09 100.00", "2026-10 100.00"]
+  expect recalculate(case).schedule is :recovery(plan) and plan.unrecovered == 200
 }
 
 test "a new order keeps its children when the local rules move its date" {
   var case = new_child()
   case.children[0].support_ends = date("2026-07-31")
   case.new_orders = [order_for("Ana", "2026-02-01", 300)]
-  expect new_account(case).due == [500, 500, 500, 500, 500, 500, 300, 0]
+  expect supports(new_account(case)) == [500, 500, 500, 500, 500, 500, 300, 0]
   expect recalculate(case).schedule is :catch_up(plan)
     and plan.installments.map(each => each.support) == [0, 0, 0, 0, 0, 0]
 }
@@ -92,15 +68,14 @@ test "a new order keeps its children when the local rules move its date" {
 test "an earlier order doesn't come back when a later one has no child left" {
   var case = new_child()
   case.old_orders.push(order_for("Ben", "2025-12-01", 200))
-  expect recalculate(case).months.map(row => row.original.support)
-    == [0, 500, 500, 500, 0, 0, 0, 0, 0]
+  expect supports(old_account(case)) == [0, 500, 500, 500, 0, 0, 0, 0, 0]
 }
 
 test "an order without covers is for a child whose support has no start" {
   var case = new_child()
   case.old_orders[0].covers = none
   case.children[1].support_starts = none
-  expect new_account(case).closing == Balance { arrears: 2300, interest: 24.50 }
+  expect final_balance(new_account(case)) == Balance { arrears: 2300, interest: 24.50 }
 }
 
 test "an order may cover a child whose support starts after it" {

@@ -1,4 +1,4 @@
-const current_first: Priority = [:current, :arrears, :interest]
+import ./samples { current_first }
 
 fn payment(amount: Amount) -> Receipt {
   Receipt { id: "p", source: :payment, date: Date { year: 2026, month: 1, day: 5 }, amount }

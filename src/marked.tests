@@ -5,19 +5,14 @@ import ./ledger { Balance, Statement }
 import ./money { Money }
 import ./problems { Problem }
 import ./recalculation { recalculate }
+import ./results { closings, deductions, installments, new_account, old_account }
 import ./samples {
   certified, date, entry, flat_order, month, opened_in_debt, owing, with_marked_fees,
 }
 import ./sketches { Sketch }
 
 // Each account has a statement for January, February, March and April.
-fn old_account(case: Case) -> List<Statement> { recalculate(case).months.map(row => row.original) }
-
-fn new_account(case: Case) -> List<Statement> { recalculate(case).months.map(row => row.revised) }
-
-fn closings_from_march(account: [Statement]) -> List<Balance> {
-  account[2..].map(statement => statement.closing)
-}
+fn closings_from_march(account: [Statement]) -> List<Balance> { closings(account[2..]) }
 
 fn ids(statement: Statement) -> List<Text> { statement.applications.map(each => each.receipt.id) }
 
@@ -30,12 +25,8 @@ test "a marked expense counts in the new account alone, so the agency's balance 
   expect old_account(case) == old_account(opened_in_debt())
   expect closings_from_march(old_account(case)) == [owing(800, 276), owing(800, 284)]
   expect closings_from_march(new_account(case)) == [owing(300, 271), owing(100, 272)]
-
-  result = recalculate(case)
-  expect result.checks.map(check => check.agrees()) == [true]
-  expect result.schedule is :catch_up(plan)
-    and plan.installments.map(each => "{each.month} {each.extra}")
-      == ["2026-05 186.00", "2026-06 186.00"]
+  expect recalculate(case).checks.map(check => check.agrees()) == [true]
+  expect installments(case) == ["2026-05 186.00", "2026-06 186.00"]
 }
 
 test "an expense that isn't marked counts in both accounts" {
@@ -68,9 +59,7 @@ test "a marked expense can clear the debt and become credit" {
   april = new_account(case)[3]
   expect splits(april)[1] == Split { paid: Debts { arrears: 400, interest: 274 }, surplus: 826 }
   expect april.closing == Balance { credit: 826 }
-  expect recalculate(case).schedule is :recovery(plan)
-    and plan.deductions.map(each => "{each.month} {each.deducted}")
-      == ["2026-05 250.00", "2026-06 250.00", "2026-07 250.00", "2026-08 76.00"]
+  expect deductions(case) == ["2026-05 250.00", "2026-06 250.00", "2026-07 250.00", "2026-08 76.00"]
 }
 
 test "the old account still applies an unmarked expense of the same day" {

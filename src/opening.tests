@@ -1,35 +1,28 @@
 // Tests cases that start from a certified balance, from a whole case to its result.
-import ./cases { Case, CertifiedBalance }
+import ./cases { CertifiedBalance }
 import ./ledger { Balance }
 import ./orders { Child, Proration }
 import ./recalculation { recalculate, Recalculation }
+import ./results { closings, deductions, final_balance, installments, new_account, old_account }
 import ./samples { certified, date, entry, flat_order, month, opened_in_debt, owing }
 import ./sketches { replace_history, Sketch }
 
-fn old_closings(case: Case) -> List<Balance> {
-  recalculate(case).months.map(row => row.original.closing)
-}
-
-fn new_closings(case: Case) -> List<Balance> {
-  recalculate(case).months.map(row => row.revised.closing)
-}
-
 test "both accounts open with the certified balance, and only its arrears bear interest" {
   case = opened_in_debt()
-  result = recalculate(case)
-  expect result.months.map(row => row.month) == month("2026-01").through(month("2026-04"))
-  expect old_closings(case) == [owing(1000, 260), owing(800, 268), owing(800, 276), owing(800, 284)]
-  expect new_closings(case) == [owing(1000, 260), owing(800, 268), owing(600, 274), owing(400, 278)]
-  expect result.schedule is :catch_up(plan)
-    and plan.installments.map(each => "{each.month} {each.extra}")
-      == ["2026-05 339.31", "2026-06 339.30"]
+  expect recalculate(case).months.map(row => row.month)
+    == month("2026-01").through(month("2026-04"))
+  expect closings(old_account(case))
+    == [owing(1000, 260), owing(800, 268), owing(800, 276), owing(800, 284)]
+  expect closings(new_account(case))
+    == [owing(1000, 260), owing(800, 268), owing(600, 274), owing(400, 278)]
+  expect installments(case) == ["2026-05 339.31", "2026-06 339.30"]
 }
 
 test "an opening balance is paid in the order of priority" {
   var case = opened_in_debt()
   case.rules.priority = [:current, :interest, :arrears]
-  expect old_closings(case).last() == owing(1000, 90)
-  expect new_closings(case).last() == owing(678.70, 6.79)
+  expect final_balance(old_account(case)) == owing(1000, 90)
+  expect final_balance(new_account(case)) == owing(678.70, 6.79)
 }
 
 test "an opening credit covers unpaid support" {
@@ -37,12 +30,10 @@ test "an opening credit covers unpaid support" {
   case.opening_balance = CertifiedBalance { month: month("2025-12"), credit: 500 }
   case.payments.retain(payment => payment.id != "p1")
   held = Balance { credit: 100 }
-  expect old_closings(case) == [owing(100, 0), held, held, held]
-  expect new_closings(case)
+  expect closings(old_account(case)) == [owing(100, 0), held, held, held]
+  expect closings(new_account(case))
     == [owing(100, 0), held, Balance { credit: 300 }, Balance { credit: 500 }]
-  expect recalculate(case).schedule is :recovery(plan)
-    and plan.deductions.map(each => "{each.month} {each.deducted}")
-      == ["2026-05 250.00", "2026-06 250.00"]
+  expect deductions(case) == ["2026-05 250.00", "2026-06 250.00"]
 }
 
 test "a waiver leaves the interest on opening arrears, and may end before the statement starts" {
@@ -60,7 +51,7 @@ test "the statement starts in the next month, even if nothing is due then" {
   var case = opened_in_debt()
   case.old_orders = []
   case.payments = []
-  expect old_closings(case)
+  expect closings(old_account(case))
     == [owing(1000, 260), owing(1000, 270), owing(1000, 280), owing(1000, 290)]
 }
 
@@ -70,8 +61,8 @@ test "an order by count needs no amount up to the opening balance's month" {
   case.old_orders[0].monthly = :by_count([600])
   case.opening_balance = CertifiedBalance { month: month("2025-12") }
   case.payments = []
-  expect old_closings(case).last() == owing(2400, 36)
-  expect new_closings(case).last() == owing(2000, 34)
+  expect final_balance(old_account(case)) == owing(2400, 36)
+  expect final_balance(new_account(case)) == owing(2000, 34)
 }
 
 test "a change has to take effect after the opening balance, whatever date its order gives" {
@@ -80,7 +71,8 @@ test "a change has to take effect after the opening balance, whatever date its o
   case.new_orders[0].from = date("2025-10-01")
   case.filed = date("2026-01-01")
   expect recalculate(case).effective_date == date("2026-01-01")
-  expect new_closings(case) == [owing(800, 258), owing(400, 262), owing(200, 264), owing(0, 264)]
+  expect closings(new_account(case))
+    == [owing(800, 258), owing(400, 262), owing(200, 264), owing(0, 264)]
 
   case.filed = date("2025-12-31")
   expect recalculate(case) fails :change_before_opening(date("2025-12-31"), month("2025-12"))
@@ -96,7 +88,7 @@ test "a payment or an expense that the opening balance already counts is refused
   expect recalculate(case) fails :receipt_before_opening("p1")
 
   case.payments[0].date = date("2026-01-01")
-  expect old_closings(case) == old_closings(opened_in_debt())
+  expect closings(old_account(case)) == closings(old_account(opened_in_debt()))
 
   case.direct_expenses = [entry("dentist", "2025-06-10", 80)]
   expect recalculate(case) fails :receipt_before_opening("dentist")
@@ -106,7 +98,7 @@ test "an opening balance has to leave the statement a month" {
   var case = opened_in_debt()
   case.payments = []
   case.through = month("2026-01")
-  expect old_closings(case) == [owing(1600, 260)]
+  expect closings(old_account(case)) == [owing(1600, 260)]
 
   case.through = month(each("2025-12", "2025-11"))
   expect recalculate(case) fails :opening_not_before_through(month("2025-12"))

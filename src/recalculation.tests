@@ -1,6 +1,7 @@
 import ./cases { RecoveryRules }
 import ./money { Amount }
 import ./orders { Child, Order }
+import ./results { deductions, final_balance, new_account, supports }
 import ./samples { certified, changed_to, date, entry, flat_order, month, overpaid, owing }
 
 fn future_payments(case: Case) -> List<Amount> {
@@ -9,18 +10,6 @@ fn future_payments(case: Case) -> List<Amount> {
     :catch_up(plan) => plan.installments.map(each => each.to_pay)
     :recovery(plan) => plan.deductions.map(each => each.to_pay)
   }
-}
-
-// The new account's balance at the end of the statement.
-fn final_balance(case: Case) -> Balance {
-  rows = recalculate(case).months
-  rows[rows.size - 1].revised.closing
-}
-
-// Each deduction's month and amount.
-fn deductions(case: Case) -> List<Text> {
-  :recovery(plan) = recalculate(case).schedule else panic("there's a credit")
-  plan.deductions.map(each => "{each.month} {each.deducted}")
 }
 
 test "an account that's paid up needs no schedule" {
@@ -83,7 +72,7 @@ test "a missing amount is refused in any of the months to catch up, even if the 
   ]
   case.rules.catch_up.installment = 1000
   case.rules.catch_up.months = 3
-  expect final_balance(case) == owing(400, 6)
+  expect final_balance(new_account(case)) == owing(400, 6)
   expect recalculate(case).schedule is :catch_up(plan)
     and plan.installments.map(each => "{each.month} {each.to_pay}") == ["2026-07 1106.00"]
     and plan.remaining == Balance {}
@@ -101,7 +90,7 @@ test "a later statement starts the term again, unless its months are lowered" {
 
   case.payments.push(entry("p7", "2026-07-05", 200))
   case.through = month("2026-07")
-  expect final_balance(case) == Balance { credit: 600 }
+  expect final_balance(new_account(case)) == Balance { credit: 600 }
   expect deductions(case)
     == ["2026-08 150.00", "2026-09 150.00", "2026-10 150.00", "2026-11 150.00"]
 
@@ -113,7 +102,7 @@ test "a payment that's made ahead of its month is credit, like any overpayment" 
   var case = overpaid()
   case.rules.recovery.months = 12
   case.payments.push(entry("july", "2026-06-30", 400))
-  expect final_balance(case) == Balance { credit: 1200 }
+  expect final_balance(new_account(case)) == Balance { credit: 1200 }
   expect deductions(case) == month("2026-07").through(month("2027-06")).map(each => "{each} 100.00")
   expect future_payments(case) == [300; 12]
 }
@@ -122,10 +111,9 @@ test "whole months go by the 1st, even in the month of the effective date" {
   var case = overpaid()
   case.rules.proration = :whole_month
   case.filed = date("2026-03-02")
-  result = recalculate(case)
-  expect result.effective_date == date("2026-03-02")
-  expect result.months.map(row => row.revised.support) == [600, 600, 600, 400, 400, 400]
-  expect final_balance(case) == Balance { credit: 600 }
+  expect recalculate(case).effective_date == date("2026-03-02")
+  expect supports(new_account(case)) == [600, 600, 600, 400, 400, 400]
+  expect final_balance(new_account(case)) == Balance { credit: 600 }
   expect deductions(case) == ["2026-07 250.00", "2026-08 250.00", "2026-09 100.00"]
 }
 

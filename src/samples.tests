@@ -1,10 +1,13 @@
-// Helpers that the tests share.
+// The sample cases that the tests share, and helpers to build others.
 import json
 import time { Date, YearMonth }
+import ./allocation { Priority }
 import ./cases { Case, CatchUpRules, CertifiedBalance, Entry, RecoveryRules, Rules }
 import ./ledger { Balance }
 import ./money { Amount }
 import ./orders { Child, Order }
+
+pub const current_first: Priority = [:current, :arrears, :interest]
 
 pub fn date(text: Str) -> Date { Date.read(text) else panic("that isn't a date") }
 
@@ -12,6 +15,10 @@ pub fn month(text: Str) -> YearMonth { YearMonth.read(text) else panic("that isn
 
 pub fn flat_order(from: Str, amount: Amount) -> Order {
   Order { from: date(from), monthly: :undivided(amount) }
+}
+
+pub fn order_for(name: Str, from: Str, amount: Amount) -> Order {
+  Order { ..flat_order(from, amount), covers: [name] }
 }
 
 pub fn entry(id: Str, on: Str, amount: Amount) -> Entry { Entry { id, date: date(on), amount } }
@@ -47,7 +54,7 @@ pub fn changed_to(amount: Amount) -> Case {
     rules: Rules {
       backdating: :months_before_filing(0),
       proration: :by_day,
-      priority: [:current, :arrears, :interest],
+      priority: current_first,
       yearly_interest_percent: 12,
       catch_up: CatchUpRules { months: 4 },
       recovery: RecoveryRules { months: 4, protected_minimum: 150 },

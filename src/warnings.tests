@@ -4,12 +4,14 @@ import ./ledger { Balance }
 import ./money { Amount }
 import ./orders { Child, Order }
 import ./recalculation { recalculate }
-import ./samples { date, ended_by_ruling, entry, flat_order, month, overpaid, owing, with_ben }
+import ./results { final_balance, new_account }
+import ./samples {
+  date, ended_by_ruling, entry, flat_order, month, order_for, overpaid, owing, with_ben,
+}
 
 // The new account's last balance, and the warnings.
 fn outcome(case: Case) -> (Balance, List<Warning>) {
-  result = recalculate(case)
-  (result.months[result.months.size - 1].revised.closing, result.warnings)
+  (final_balance(new_account(case)), recalculate(case).warnings)
 }
 
 fn in_credit(credit: Amount) -> Balance { Balance { credit } }
@@ -28,8 +30,6 @@ fn below(first: Str, last: Str, shortfall: Money?) -> Warning {
   :below_minimum(BelowMinimum { first: month(first), last: month(last), shortfall })
 }
 
-fn for_ana(from: Str) -> Order { Order { ..flat_order(from, 200), covers: ["Ana"] } }
-
 test "an ordinary decrease has no warning" {
   expect outcome(overpaid()) == (in_credit(800), [])
   expect recalculate(overpaid()).schedule is :recovery(plan)
@@ -40,7 +40,7 @@ test "a child whom a new order doesn't cover is left out, whatever its kind" {
   var case = with_ben([("Ana", 200)])
   expect outcome(case) == (in_credit(1600), [left_out("2026-03-01", "Ben")])
 
-  case.new_orders = [for_ana("2026-03-01")]
+  case.new_orders = [order_for("Ana", "2026-03-01", 200)]
   expect outcome(case) == (in_credit(1600), [left_out("2026-03-01", "Ben")])
 
   case.new_orders[0].monthly = :by_count([200])
@@ -73,7 +73,7 @@ test "an order leaves a child out only until the next one, even after the statem
 
 test "an order leaves a child out only from the effective date, but is named by its own" {
   var case = with_ben([("Ana", 200)])
-  case.new_orders = [for_ana("2026-01-15"), flat_order("2026-03-02", 500)]
+  case.new_orders = [order_for("Ana", "2026-01-15", 200), flat_order("2026-03-02", 500)]
   expect recalculate(case).warnings == [left_out("2026-01-15", "Ben")]
 
   case.new_orders[1].from = date("2026-03-01")
@@ -91,7 +91,7 @@ test "an order is in force from its own day, even if only whole months are charg
 test "children who are left out come by the order's date, and then by name" {
   var case = with_ben([])
   case.children.push(Child { name: "Abe", support_ends: date("2040-01-31") })
-  case.new_orders = [for_ana("2027-01-01"), for_ana("2026-03-01")]
+  case.new_orders = [order_for("Ana", "2027-01-01", 200), order_for("Ana", "2026-03-01", 200)]
   expect recalculate(case).warnings == [
     left_out("2026-03-01", "Abe"),
     left_out("2026-03-01", "Ben"),
