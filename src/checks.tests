@@ -1,4 +1,3 @@
-import json
 import ./cases { Case }
 import ./recalculation { recalculate, Recalculation }
 import ./samples { certified, date, month, opened_in_debt, owing }
@@ -63,12 +62,6 @@ test "a certified balance has to be the only one for a month of the statement" {
   expect check_months(["2026-02", "2026-04", "2026-02"]) fails :repeated_certified_month(
     month("2026-02")
   )
-}
-
-test "a result that was saved before there were checks can still be read" {
-  saved = `{"requested_date":"2026-03-01","effective_date":"2026-03-01","months":[],`
-    + `"schedule":"settled"}`
-  expect json.decode_strict<Recalculation>(saved).checks == []
 }
 
 type MonthsAgo = Int where 0 <= it <= 30

@@ -6,7 +6,7 @@ import ./ledger { Balance, Statement }
 import ./money { Amount, Money }
 import ./orders { MissingAmount, Order }
 import ./recalculation { recalculate }
-import ./sketches { Sketch }
+import ./sketches { drop_later_counts, Sketch }
 import ./warnings { BelowMinimum, ChildLeftOut, EndsBeforeChange, OldOrderReplaced, Warning }
 
 // A new order governs a day once it has begun, unless the day is too long before the filing.
@@ -217,38 +217,6 @@ test "the even share is raised just enough to recover all that the minimum allow
   expect share == even or model_deductions(share - 1, credit, rooms).sum() < most
 }
 
-test "less support never leaves the paying parent owing more, nor more support less" (
-  sketch: Sketch,
-) {
-  var never_raised = true, never_lowered = true
-  for row in recalculate(sketch.to_case()).months {
-    if row.revised.support > row.original.support { never_raised = false }
-    if row.revised.support < row.original.support { never_lowered = false }
-
-    // A marked expense lowers only the new account's debt, as less support would.
-    if row.revised.applications.any(each => each.receipt.approved_with_change) {
-      never_lowered = false
-    }
-
-    if never_raised { expect row.difference() <= 0 }
-    if never_lowered { expect row.difference() >= 0 }
-  }
-}
-
-test "an amount that an order doesn't list is never guessed" (sketch: Sketch) {
-  case = sketch.to_case()
-  var shortened = sketch.to_case()
-  for edit order in shortened.old_orders { drop_later_counts(edit order) }
-  for edit order in shortened.new_orders { drop_later_counts(edit order) }
-
-  result = recalculate(shortened) catch MissingAmount(missing) {
-    expect missing.children > 1
-    return
-  }
-
-  expect result == recalculate(case)
-}
-
 test "a refusal for a missing amount quotes an order that lacks it on that day" (
   sketch: Sketch,
   is_old_short: Bool,
@@ -267,10 +235,6 @@ test "a refusal for a missing amount quotes an order that lacks it on that day" 
       and "{missing}".contains("{totals}")
     return
   }
-}
-
-fn drop_later_counts(edit order: Order) {
-  if edit order.monthly is :by_count(totals) { totals.truncate(1) }
 }
 
 // Goes through every day on which a child is supported, even after `through`.

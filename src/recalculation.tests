@@ -1,8 +1,9 @@
 import ./cases { RecoveryRules }
 import ./money { Amount }
-import ./orders { Child, Order }
+import ./orders { Child, MissingAmount, Order }
 import ./results { deductions, final_balance, new_account, supports }
 import ./samples { certified, changed_to, date, entry, flat_order, month, overpaid, owing }
+import ./sketches { drop_later_counts, Sketch }
 
 fn future_payments(case: Case) -> List<Amount> {
   match recalculate(case).schedule {
@@ -206,4 +207,36 @@ test "a case with several faults is refused for them in a fixed order" {
 fn refusal(case: Case) -> Text? {
   _ = recalculate(case) catch e { return "{e}" }
   none
+}
+
+test "less support never leaves the paying parent owing more, nor more support less" (
+  sketch: Sketch,
+) {
+  var never_raised = true, never_lowered = true
+  for row in recalculate(sketch.to_case()).months {
+    if row.revised.support > row.original.support { never_raised = false }
+    if row.revised.support < row.original.support { never_lowered = false }
+
+    // A marked expense lowers only the new account's debt, as less support would.
+    if row.revised.applications.any(each => each.receipt.approved_with_change) {
+      never_lowered = false
+    }
+
+    if never_raised { expect row.difference() <= 0 }
+    if never_lowered { expect row.difference() >= 0 }
+  }
+}
+
+test "an amount that an order doesn't list is never guessed" (sketch: Sketch) {
+  case = sketch.to_case()
+  var shortened = sketch.to_case()
+  for edit order in shortened.old_orders { drop_later_counts(edit order) }
+  for edit order in shortened.new_orders { drop_later_counts(edit order) }
+
+  result = recalculate(shortened) catch MissingAmount(missing) {
+    expect missing.children > 1
+    return
+  }
+
+  expect result == recalculate(case)
 }

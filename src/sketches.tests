@@ -214,3 +214,8 @@ pub fn replace_history(edit case: Case, opening: CertifiedBalance) {
   case.payments.retain(entry => entry.date.year_month() > opening.month)
   case.direct_expenses.retain(entry => entry.date.year_month() > opening.month)
 }
+
+// Leaves a `by_count` order with an amount for one child only.
+pub fn drop_later_counts(edit order: Order) {
+  if edit order.monthly is :by_count(totals) { totals.truncate(1) }
+}

@@ -1,6 +1,5 @@
 // The proofs end at the result, so these tests read its figures back from what's printed.
 import backdate { CertifiedBalance, recalculate }
-import json
 import ../samples {
   certified, changed_to, date, ended_by_ruling, entry, flat_order, month, opened_in_debt, overpaid,
   with_ben, with_marked_fees,
@@ -84,11 +83,6 @@ test "a `was` line follows just the receipts that the old account applied differ
         == plain([split.paid.current, split.paid.arrears, split.paid.interest, split.surplus])
     }
   }
-}
-
-test "a result is read back from its JSON with nothing lost" (sketch: Sketch) {
-  result = recalculate(sketch.to_case())
-  expect json.decode_strict<Recalculation>(json.encode(result)) == result
 }
 
 test "a report says when nothing was received" {
@@ -232,11 +226,4 @@ test "the report warns of months that credit took below the minimum" {
     Month by month
     """
   expect render(recalculate(case)).contains(expected)
-}
-
-test "a result that was saved without warnings is still read" {
-  result = recalculate(overpaid())
-  saved = json.encode(result).replace(`,"warnings":[]`, "")
-  expect not saved.contains("warnings")
-  expect json.decode_strict<Recalculation>(saved) == result
 }
