@@ -99,14 +99,19 @@ fn Child.is_supported_on(self, day: Date) -> Bool {
     and (@support_starts is none or @support_starts is some(start) and start <= day)
 }
 
-fn Child.is_covered_by(self, order: Order) -> Bool { order.covers?.has(@name) else true }
-
-// A child who's named with an amount of 0 is covered.
+// The order doesn't cover this child. One who's named with an amount of 0 is covered.
 pub fn Order.omits(self, child: Child) -> Bool {
   claim result == @leaves_out(child)
 
-  if @monthly is :per_child(amounts) { return not amounts.has(child.name) }
-  not child.is_covered_by(self)
+  match @monthly {
+    :per_child(amounts) => not amounts.has(child.name)
+    :by_count(_) | :undivided(_) => @covers is some(names) and not names.has(child.name)
+  }
+}
+
+// How many of the children that the order covers are supported on this day.
+fn Order.child_count(self, children: [Child], day: Date) -> Int {
+  children.count(child => child.is_supported_on(day) and not @omits(child))
 }
 
 // The orders may be listed in any sequence.
@@ -128,12 +133,13 @@ fn monthly_amount(orders: [Order], children: [Child], day: Date) -> Amount {
   claim if succeeds { result.units == cents_on(orders, children, day) }
 
   order = in_force(orders, day) else return 0
-  count = children.count(child => child.is_supported_on(day) and child.is_covered_by(order))
   match order.monthly {
-    :undivided(_) | :by_count(_) if count == 0 => 0
-    :undivided(total) => total
-    :by_count(totals) => totals.get(count - 1)
-      else fail MissingAmount { totals, day, children: count }
+    :undivided(total) => if order.child_count(children, day) == 0 { 0 } else { total }
+    :by_count(totals) => {
+      count = order.child_count(children, day)
+      if count == 0 { return 0 }
+      totals.get(count - 1) else fail MissingAmount { totals, day, children: count }
+    }
     :per_child(amounts) => {
       var total: Amount = 0
       for child in children {
