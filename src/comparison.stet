@@ -8,8 +8,7 @@ import ./allocation { Priority }
 import ./cases { Case, Rules }
 import ./ledger { Balance, Receipt, run_month, Statement }
 import ./money { Amount, Money }
-import ./orders { support_for }
-import ./problems { Problem }
+import ./orders { Order, support_for }
 
 pub data Row { month: YearMonth, original: Statement, revised: Statement }
 
@@ -130,9 +129,40 @@ pub spec fn is_in_sequence(rows: [Row], supplied: [Receipt]) -> Bool {
     and every at in 1..applied.size { applied[at - 1].date <= applied[at].date }
 }
 
-// Returns a row for each month, up to and including `case.through`.
+// The old account's statement for a month. It leaves out the marked expenses.
+fn original_statement(
+  case: Case,
+  month: YearMonth,
+  opening: Balance,
+  received: [Receipt],
+) -> Statement {
+  rules = case.rules
+  support = support_for(month, case.old_orders, case.children, rules.proration)
+  on_record = received.filter(receipt => not receipt.approved_with_change)
+  run_month(opening, support, on_record, rules.priority, rules.yearly_interest_percent)
+}
+
+// The new account's statement for a month that the change reaches. A waiver caps its interest at
+// `old_interest`, which is what the old account charged.
+fn revised_statement(
+  case: Case,
+  revised_orders: [Order],
+  month: YearMonth,
+  opening: Balance,
+  received: [Receipt],
+  old_interest: Amount,
+) -> Statement {
+  rules = case.rules
+  support = support_for(month, revised_orders, case.children, rules.proration)
+  max_interest: Amount? = if rules.waives_extra_interest(month) { old_interest } else { none }
+  run_month(opening, support, received, rules.priority, rules.yearly_interest_percent, max_interest)
+}
+
+// Returns a row for each month, up to and including `case.through`, of a case that's been
+// validated.
 pub fn compare(case: Case) -> List<Row> {
-  claim (fails Problem) == not case.is_consistent()
+  // `Case.validate` establishes both. Without the first, every proof would have to assume it.
+  proved require case.receipts() returns _ and case.is_consistent()
   claim if succeeds { result.last() is some(last) and last.month == case.through }
   claim if succeeds {
     result.first() is some(first) and is_start(first.month, case)
@@ -161,9 +191,6 @@ pub fn compare(case: Case) -> List<Row> {
   claim if succeeds { is_chained(result, case) and is_dated(result) }
   claim if succeeds { is_in_sequence(result, case.receipts()) }
 
-  case.validate()
-  rules = case.rules
-  rate = rules.yearly_interest_percent
   effective_month = case.effective_date().year_month()
   revised_orders = case.revised_orders()
   receipts = case.receipts().sorted_by(receipt => receipt.date)
@@ -193,9 +220,9 @@ pub fn compare(case: Case) -> List<Row> {
       if row.month < effective_month { row.revised == row.original }
     }
 
-    invariant every row in rows { row.is_sound(rules.priority) }
+    invariant every row in rows { row.is_sound(case.rules.priority) }
     invariant every row in rows { row.charges_support(case) }
-    invariant every row in rows { row.charges_interest(rules) }
+    invariant every row in rows { row.charges_interest(case.rules) }
     invariant is_chained(rows, case) and is_dated(rows)
     invariant if rows.last() is some(last) { last.month.months_until(month) == 1 }
     invariant every receipt in receipts[applied..] { receipt.date.year_month() >= month }
@@ -203,28 +230,19 @@ pub fn compare(case: Case) -> List<Row> {
     invariant revised_balance == (rows.last()?.revised.closing else start)
 
     received = dated_up_to(month, receipts[applied..])
-    on_record = received.filter(receipt => not receipt.approved_with_change)
-    old_support = support_for(month, case.old_orders, case.children, rules.proration)
-    original = run_month(original_balance, old_support, on_record, rules.priority, rate)
+    original = original_statement(case, month, original_balance, received)
 
     // Before the effective date, nothing is marked, and the original statement stands as it is.
     proof cases.earlier_support_stands(case, month)
-    prove on_record == unmarked(received)
-    prove if month < effective_month { on_record == received } by {
+    prove if month < effective_month { unmarked(received) == received } by {
       prove every receipt in received { not receipt.approved_with_change }
     }
 
     revised = if month < effective_month {
       original
     } else {
-      new_support = support_for(month, revised_orders, case.children, rules.proration)
-      max_interest: Amount? = if rules.waives_extra_interest(month) {
-        original.interest_charged
-      } else {
-        none
-      }
-
-      run_month(revised_balance, new_support, received, rules.priority, rate, max_interest)
+      old_interest = original.interest_charged
+      revised_statement(case, revised_orders, month, revised_balance, received, old_interest)
     }
 
     prove revised.support.units == case.revised_support(month)

@@ -150,6 +150,7 @@ pub fn recalculate(case: Case) -> Recalculation {
     }
   }
 
+  case.validate()
   months = comparison.compare(case)
   schedule = schedule_for(case, months[months.size - 1].revised.closing)
   Recalculation {
