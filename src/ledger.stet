@@ -106,9 +106,13 @@ spec fn Statement.carries_over(self) -> Bool {
     and @closing.credit.units == held - @credit_used.units
 }
 
-// A month's interest on this many cents. A half rounds up.
+// A month's interest on this many cents.
 pub spec fn interest_on(cents: Int, rate: Rate) -> Int {
-  (cents * rate.units + 600_000) / 1_200_000
+  // A year has 12 months, the rate is out of 100, and its units are thousandths.
+  divisor = 12 * 100 * 1000
+
+  // Adding half the divisor rounds to the nearest cent, with halves up.
+  (cents * rate.units + divisor / 2) / divisor
 }
 
 // The month's interest in cents, before any waiver.
