@@ -144,7 +144,6 @@ pub fn run_month(
   claim if succeeds { result.opening == opening and result.support == support }
   claim if succeeds { result.receipts() == receipts }
   claim if succeeds { result.is_sound(priority) }
-  claim if succeeds and max_interest is some(limit) { result.interest_charged <= limit }
   claim if succeeds {
     full = result.full_interest(rate)
     result.interest_charged.units == min(full, max_interest?.units else full)

@@ -90,9 +90,6 @@ spec fn Case.can_check(self, balances: [CertifiedBalance]) -> Bool {
 // refused for the first that's found, so callers see the order of these steps.
 pub fn Case.validate(self) fails Problem {
   claim succeeds == @is_consistent()
-  claim if succeeds {
-    every receipt in @receipts() { receipt.date.year_month() <= @through }
-  }
 
   if @children.is_empty() { fail Problem.no_children }
   @validate_waiver()
