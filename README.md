@@ -1,52 +1,140 @@
 # Support Order Backdated
 
-A library, with a small command, that recalculates child support after an order is changed
-retroactively. It rebuilds each month's support, reapplies every payment to current support, arrears
-and interest, and compares the old account with the new one. Then it plans how to catch up, or how
-to use the credit. It knows no jurisdiction's law, so you supply the local rules.
+When a court changes a child support order with effect from months ago, both parents need to know where
+they stand. This library works that out, and comes with a small command. It rebuilds each month's
+support, applies every payment again, and plans how to catch up on a debt or give back an overpayment.
+It knows no jurisdiction's law, so you supply the local rules.
 
-## Run it
+## A first case
 
-    stet build src/backdate/main.stet -o tmp/main
-    tmp/main examples/decrease.json          # a report, as in examples/decrease.txt
-    tmp/main --json < examples/increase.json # the whole result, as JSON
+A parent paid 600 a month for Ana from January to March. Then the court lowered the order to 400, with
+effect from February. Run this in the project's folder to build the command and give it that case:
+
+```sh
+stet build src/backdate/main.stet -o tmp/main
+tmp/main <<'END'
+{
+  "children": [{"name": "Ana", "support_ends": "2033-06-30"}],
+  "old_orders": [{"from": "2026-01-01", "monthly": {"undivided": 600}}],
+  "new_orders": [{"from": "2026-02-01", "monthly": {"undivided": 400}}],
+  "filed": "2026-02-01",
+  "payments": [
+    {"id": "jan", "date": "2026-01-05", "amount": 600},
+    {"id": "feb", "date": "2026-02-05", "amount": 600},
+    {"id": "mar", "date": "2026-03-05", "amount": 600}
+  ],
+  "through": "2026-03",
+  "rules": {
+    "backdating": {"months_before_filing": 0},
+    "proration": "by_day",
+    "priority": ["current", "arrears", "interest"],
+    "yearly_interest_percent": 12,
+    "catch_up": {"months": 4},
+    "recovery": {"months": 2, "protected_minimum": 150}
+  }
+}
+END
+```
+
+It prints this report:
+
+```text
+The change takes effect on 2026-02-01.
+
+At the end of 2026-03
+  Old order: nothing owed
+  New order: a credit of 400.00
+
+Month by month (a negative balance is a credit)
+Month    Received  Old due  New due  Old interest  New interest  Old balance  New balance  Difference
+2026-01    600.00   600.00   600.00          0.00          0.00         0.00         0.00        0.00
+2026-02    600.00   600.00   400.00          0.00          0.00         0.00      -200.00     -200.00
+2026-03    600.00   600.00   400.00          0.00          0.00         0.00      -400.00     -400.00
+
+How each payment is applied
+Date        Kind     Id   Amount  Current  Arrears  Interest  Credit
+2026-01-05  payment  jan  600.00   600.00     0.00      0.00    0.00
+2026-02-05  payment  feb  600.00   400.00     0.00      0.00  200.00
+                             was   600.00     0.00      0.00    0.00
+2026-03-05  payment  mar  600.00   400.00     0.00      0.00  200.00
+                             was   600.00     0.00      0.00    0.00
+
+Using the credit (any other month is paid in full)
+Month    Support  Deducted  To pay  Credit left
+2026-04   400.00    200.00  200.00       200.00
+2026-05   400.00    200.00  200.00         0.00
+```
+
+The parent has overpaid by 400, and gets it back by paying 200 less in April and in May.
+
+The report compares two accounts. The *old account* charges what the old orders set. The *new account*
+switches to the new orders on the *effective date*, which is the day when the change takes effect.
+Together they make the *statement*, which runs to the month that `through` gives, and the *schedule*
+plans the months after it. *Arrears* are support that's overdue. A `was` line shows how the old account
+applied a payment or an expense, and is there only if the two accounts apply it differently.
+
+The command also reads a case from a file, and can print the whole result as JSON. The folder examples/
+has seven more cases, each with its report.
+
+    tmp/main examples/decrease.json
+    tmp/main --json examples/increase.json
 
 It exits with 1 for a faulty case, 2 for a wrong option or an unreadable file, and 3 if output is lost.
 
-## Call it
+It's proved that no month before the effective date's month changes, that every payment is applied
+exactly once in the order of priority, and that giving back a credit never takes a future month below
+the protected minimum. Reading the JSON and printing the report are only tested. The sections from
+[What's proved](#whats-proved) on say just how far each of these goes. Before you rely on a result, read
+[Limits to know](#limits-to-know).
 
-Add this folder to your project with `stet add DIR court/backdate`, choosing any scope for `court`.
-`recalculate` takes a `Case`, built in code or read from JSON, and uses no files or clock.
-backdate.stet lists the types of a case, its result and its refusals.
+## Writing a case
 
-```stet
-import json
-import court/backdate { Case, recalculate }
+A case has these fields. One that's marked `?` may be left out.
 
-pub fn print_differences(case_json: Str) {
-  result = recalculate(json.decode_strict<Case>(case_json))
-  for warning in result.warnings { Console.print("check: {json.encode(warning)}") }
-  for row in result.months { Console.print("{row.month} {row.difference()}") }
-  if result.schedule is :recovery(plan) {
-    for each in plan.deductions { Console.print("pay {each.to_pay} in {each.month}") }
-  }
-}
-```
-
-## A case
-
-See examples/ for seven whole cases. A field marked `?` may be left out.
-
-| Field | Holds |
+| Field | Meaning |
 |-|-|
-| `children` | Each child's `name`, `support_ends` (the last day it's due) and `support_starts?` |
-| `old_orders`, `new_orders` | Each order's `from` date and `monthly` amount: `{"per_child": {"Ana": 250}}`, `{"by_count": [600, 900]}` (for one child, two, …) or `{"undivided": 500}`. The last two may have `covers?`, below |
-| `filed` | The date when the change was applied for |
-| `opening_balance?` | A certified balance to start from, below |
-| `payments?`, `direct_expenses?` | Each one's `id`, `date` and `amount`. List only approved expenses, which count as support paid. An expense may have `approved_with_change?`, below |
-| `certified_balances?` | Later certified balances to check against, in any order |
-| `through` | The statement's last month. The schedule starts in the next |
-| `rules` | The local rules, below |
+| `children` | Each child has a `name`, a `support_ends` (the last day it's due) and a `support_starts?`. |
+| `old_orders`, `new_orders` | Each order has a `from` date and a `monthly` amount, which is `{"per_child": {"Ana": 250}}`, `{"by_count": [600, 900]}` (for one child, two, …) or `{"undivided": 500}`. The last two kinds may have `covers?`, as described below. |
+| `filed` | This is the date when the change was applied for. |
+| `opening_balance?` | This is a [certified balance](#certified-balances) to start from. |
+| `payments?`, `direct_expenses?` | Each has an `id`, a `date` and an `amount`. List only approved expenses, which count as support paid. An expense may be [marked](#an-expense-thats-approved-with-the-change) with `approved_with_change?`. |
+| `certified_balances?` | These are later certified balances to check against, in any order. |
+| `through` | This is the statement's last month. The schedule starts in the next. |
+| `rules` | These are the local rules. |
+
+The program takes these local rules.
+
+| Rule | Meaning |
+|-|-|
+| `backdating` | It says how far back a change may reach, as `{"months_before_filing": 0}` or `"unlimited"`. |
+| `proration` | With `"by_day"`, each day bears its share of the monthly amount. With `"whole_month"`, a month is charged the amount that's in force on the 1st. |
+| `priority` | It lists `"current"`, `"arrears"` and `"interest"`, in the order that they're paid. |
+| `yearly_interest_percent` | Arrears bear simple interest at this rate, which has up to three decimal places. |
+| `no_extra_interest_through?` | This is a waiver. Up to and including this month, the change can't add interest. |
+| `catch_up` | It has the most `months` to take, and a fixed `installment?`. Without one, the installment is the smallest that clears the debt in time. |
+| `recovery` | It has the `months` to spread a credit over, and the `protected_minimum`, which may make it take longer. If support would end first, the deduction is raised just enough to recover all that the minimum allows. |
+
+NOTES.md has the details of rounding, timing and refusals.
+
+## Limits to know
+
+- **A later statement starts a schedule's term again, unless you lower `months`.** Say that a credit of
+  800 is spread over four months, at 200 each. If you run the case again after the first, the 600 that's
+  left is spread over four more, at 150 each. Lower `months` to 3 to keep to the first schedule. The same
+  goes for catching up.
+- **A payment that's made ahead of its month is credit, like any overpayment.** If July's support is
+  paid on June 30, a statement through June spreads it over the schedule, and still asks for a payment
+  in July.
+- **`whole_month` goes by the 1st, even in the month of the first order or of the effective date.** So a
+  first order of January 2 charges nothing for January, and a change that takes effect on March 2 leaves
+  March at the old amount.
+- **A viewer may reverse the rest of a report's line after an id in a right-to-left script,** such as
+  Hebrew or Arabic, so that its figures appear under the wrong headings. The text and the JSON are right.
+
+The sections below give the limits of each feature, and [Where the proofs stop](#where-the-proofs-stop)
+has those of the proofs.
+
+## Whom an order covers
 
 An `undivided` or `by_count` order, old or new, counts only the children that its `covers` names, and
 charges nothing on a day when none of them is supported. So when a new order adds a child, say whom
@@ -58,18 +146,6 @@ Without `covers`, an order covers every child. But if a child's `support_starts`
 `from`, the case is refused until that order has `covers`. **An order without it is taken to cover any
 child who has no `support_starts`, even one whom the court added later,** and there's no warning. The
 same goes for a child whose `support_starts` is on or before the order's date.
-
-| Rule | Says |
-|-|-|
-| `backdating` | How far back a change may reach: `{"months_before_filing": 0}` or `"unlimited"` |
-| `proration` | `"by_day"`, or `"whole_month"` to charge the amount that's in force on the 1st |
-| `priority` | `"current"`, `"arrears"` and `"interest"`, in the order that they're paid |
-| `yearly_interest_percent` | Simple interest on arrears, to three decimal places |
-| `no_extra_interest_through?` | The last month in which the change can't add interest |
-| `catch_up` | The most `months` to take, and a fixed `installment?`. Without one, it's the smallest that clears the debt in time |
-| `recovery` | The `months` to spread a credit over, and the `protected_minimum`, which may make it take longer. If support would end first, the deduction is raised just enough to recover all that the minimum allows |
-
-NOTES.md has the details of rounding, timing and refusals.
 
 ## Certified balances
 
@@ -158,12 +234,37 @@ the `first` and `last` such month, and the total `shortfall`. A month's is measu
 from its support if that's less. The balance counts it as paid, so check that every payment is listed,
 and whether the ruling lets credit cover it.
 
+## Calling the library
+
+Add this folder to your project with `stet add DIR court/backdate`, choosing any scope for `court`.
+`recalculate` takes a `Case`, built in code or read from JSON, and uses no files or clock.
+backdate.stet lists the types of a case, its result and its refusals.
+
+```stet
+import json
+import court/backdate { Case, recalculate }
+
+pub fn print_differences(case_json: Str) {
+  result = recalculate(json.decode_strict<Case>(case_json))
+  for warning in result.warnings { Console.print("check: {json.encode(warning)}") }
+  for row in result.months { Console.print("{row.month} {row.difference()}") }
+  if result.schedule is :recovery(plan) {
+    for each in plan.deductions { Console.print("pay {each.to_pay} in {each.month}") }
+  }
+}
+```
+
 ## What's proved
 
-The main claims are on `recalculate`, in src/recalculation.stet. It never panics or loops forever, so
-every case gets a result or a refusal. It refuses a case as inconsistent exactly when its facts are
-ambiguous or contradictory in a way that NOTES.md lists, such as a repeated id, a faulty or missing
-`covers`, a marked payment, or a payment that the opening balance already counts.
+The compiler proves these rules for every case. Those about one result are claims on `recalculate`, in
+src/recalculation.stet, and those that compare two cases are in proved.stet. The lemmas in src/proofs/
+are only steps toward them. `stet prove --thorough` checks the proofs, and
+`stet test --thorough --scripts` runs the tests.
+
+`recalculate` never panics or loops forever, so every case gets a result or a refusal. It refuses a case
+as inconsistent exactly when its facts are ambiguous or contradictory in a way that this page or NOTES.md
+gives, such as a repeated id, a faulty or missing `covers`, a marked payment, or a payment that the
+opening balance already counts.
 
 Whenever it returns a result, with an opening balance or without, all of this holds.
 
@@ -248,30 +349,32 @@ Whenever it returns a result, with an opening balance or without, all of this ho
 
 ## What's checked at run time
 
-- An amount is from 0 to 10^15, a priority names each debt once, there's at least one new order, and no
-  certified balance has both a credit and a debt. These are conditions on types, which are tested as a
-  case is read.
+An amount is from 0 to 10^15, a priority names each debt once, there's at least one new order, and no
+certified balance has both a credit and a debt. These are conditions on types, which are tested as a
+case is read.
 
 ## What's only tested
 
-- That consistent cases get a result, that a missing `by_count` amount or too large a total is
-  refused, and which reason a refusal gives.
-- That a child whom an order doesn't cover never gets it refused for a missing amount.
-- That a case which gets a result still gets one when it starts partway, has certified balances to
-  check, or loses its marked expenses. Starting partway is also tested without the old orders that had
-  been replaced by then.
-- That a `by_count` order needs no amount up to the opening balance's month.
-- That a parent who follows the schedule gets a later statement with the balance that it promised.
-- That less support never leaves the paying parent owing more, nor more support less, unless a marked
-  expense makes up for it.
-- That marked expenses lower the new balance by just their amount and the interest that they save.
-- The order of the warnings, and that none is repeated.
-- That recovering a credit needs no `by_count` amount after the month in which the even share would end.
+Tests show these on examples or on generated cases, but nothing proves them.
+
+- A consistent case gets a result, unless a `by_count` amount is missing or a total is too large, and
+  then it's refused. Each refusal gives the right reason.
+- A child whom an order doesn't cover never gets it refused for a missing amount.
+- A case that gets a result still gets one when it starts partway, has certified balances to check, or
+  loses its marked expenses. Starting partway is also tested without the old orders that had been
+  replaced by then.
+- A `by_count` order needs no amount up to the opening balance's month.
+- A parent who follows the schedule gets a later statement with the balance that it promised.
+- Less support never leaves the paying parent owing more, nor more support less, unless a marked expense
+  makes up for it.
+- Marked expenses lower the new balance by just their amount and the interest that they save.
+- The warnings come in the order that's given above, and none is repeated.
+- Recovering a credit needs no `by_count` amount after the month in which the even share would end.
 - Each row's `difference()`, each check's `agrees()` and `gap()`, the JSON, the printed report and the
-  exit codes.
-- Size: a history of 9,999 years and 240,000 payments, which takes about a second, and the same with
-  a certified balance for every month. Also 120,000 expenses on one day, half of them marked, and
-  100,000 warnings.
+  exit codes are right.
+- The command handles a history of 9,999 years and 240,000 payments, which takes about a second, and the
+  same with a certified balance for every month. It also handles 120,000 expenses on one day, half of
+  them marked, and 100,000 warnings.
 
 As a check on the claims themselves, generated cases are compared with an independent day-by-day
 model. They have up to three children and 24 months, or 36 from an opening balance, and every kind of

@@ -2,7 +2,8 @@
 # Tests the output and exit codes of the built program, $PROGRAM.
 set -eu
 
-examples=$(cd "$(dirname "$0")/../examples" && pwd)
+project=$(cd "$(dirname "$0")/.." && pwd)
+examples=$project/examples
 work=$(mktemp -d)
 trap 'rm -rf "$work"' EXIT
 cd "$work"
@@ -28,6 +29,16 @@ for name in decrease increase new_child opening_balance certified_balances appro
   expect_exit 0 "$PROGRAM" "$examples/$name.json"
   diff "$examples/$name.txt" out
 done
+
+# Prints the lines of README.md that are between these two.
+readme_between() {
+  awk -v first="$1" -v last="$2" '$0 == last { on = 0 } on; $0 == first { on = 1 }' "$project/README.md"
+}
+
+# The first case in README.md prints what's shown there.
+readme_between "tmp/main <<'END'" END > first.json
+expect_exit 0 "$PROGRAM" < first.json
+readme_between '```text' '```' | diff - out
 
 expect_exit 0 "$PROGRAM" --json "$examples/decrease.json"
 expect_text out '"credit":745.25'
