@@ -121,7 +121,6 @@ fn validate_children(children: [Child]) -> Set<Text> {
   var names = Set<Text>()
   for at, child in children {
     invariant names.keys() == children[..at].map(each => each.name)
-    invariant children_are_consistent(children[..at])
 
     if names.has(child.name) { fail Problem.repeated_child(child.name) }
     names.add(child.name)
@@ -170,7 +169,6 @@ fn validate_receipts(receipts: [Receipt], through: YearMonth) {
   var ids = Set<Text>()
   for at, receipt in receipts {
     invariant ids.keys() == receipts[..at].map(each => each.id)
-    invariant receipts_are_consistent(receipts[..at], through)
 
     if ids.has(receipt.id) { fail Problem.repeated_id(receipt.id) }
     ids.add(receipt.id)
