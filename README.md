@@ -136,9 +136,10 @@ has those of the proofs.
 
 ## Whom an order covers
 
-An `undivided` or `by_count` order, old or new, counts only the children that its `covers` names, and
-charges nothing on a day when none of them is supported. So when a new order adds a child, say whom
-the old one was for, as examples/new_child.json does:
+A `per_child` order covers the children that it names, and charges nothing for any other. An `undivided`
+or `by_count` order, old or new, counts only the children that its `covers` names, and charges nothing
+on a day when none of them is supported. So when a new order adds a child, say whom the old one was
+for, as examples/new_child.json does:
 
     {"from": "2026-01-01", "monthly": {"undivided": 500}, "covers": ["Ana"]}
 
